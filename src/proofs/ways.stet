@@ -1,0 +1,64 @@
+// The facts about binomial coefficients that the rules of regrowing rest on.
+part of ways
+
+proof fn next_choice(count: Int, picked: Int) {
+  require count >= 0
+  decreases count
+  claim choose(count, picked + 1) * (picked + 1) == choose(count, picked) * (count - picked)
+
+  if count > 0 {
+    next_choice(count - 1, picked)
+    next_choice(count - 1, picked - 1)
+  }
+}
+
+// The last draw either gives a carrier or doesn't.
+proof fn last_draw(draws: Int, carriers: Int, hits: Int, misses: Int) {
+  require draws > 0
+  claim binomial(draws, carriers, hits, misses)
+    == hits * binomial(draws - 1, carriers - 1, hits, misses)
+      + misses * binomial(draws - 1, carriers, hits, misses)
+}
+
+// The ways to draw fewer than `end` carriers.
+pub spec fn ways_below(draws: Int, end: Int, hits: Int, misses: Int) -> Int {
+  if end <= 0 { return 0 }
+  ways_below(draws, end - 1, hits, misses) + binomial(draws, end - 1, hits, misses)
+}
+
+// The number of carriers, added up over those ways.
+pub spec fn carriers_below(draws: Int, end: Int, hits: Int, misses: Int) -> Int {
+  if end <= 0 { return 0 }
+  carriers_below(draws, end - 1, hits, misses) + (end - 1) * binomial(draws, end - 1, hits, misses)
+}
+
+proof fn last_draw_of_sums(draws: Int, end: Int, hits: Int, misses: Int) {
+  require draws > 0
+  decreases end
+  claim ways_below(draws, end, hits, misses)
+    == hits * ways_below(draws - 1, end - 1, hits, misses)
+      + misses * ways_below(draws - 1, end, hits, misses)
+  claim carriers_below(draws, end, hits, misses)
+    == hits * carriers_below(draws - 1, end - 1, hits, misses)
+      + hits * ways_below(draws - 1, end - 1, hits, misses)
+      + misses * carriers_below(draws - 1, end, hits, misses)
+
+  if end > 0 {
+    last_draw_of_sums(draws, end - 1, hits, misses)
+    last_draw(draws, end - 1, hits, misses)
+  }
+}
+
+// The binomial theorem, and the mean of a binomial distribution.
+pub proof fn binomial_sums(draws: Int, hits: Int, misses: Int) {
+  require draws >= 0
+  decreases draws
+  claim ways_below(draws, draws + 1, hits, misses) == power(hits + misses, draws)
+  claim carriers_below(draws, draws + 1, hits, misses) * (hits + misses)
+    == draws * hits * power(hits + misses, draws)
+
+  if draws > 0 {
+    binomial_sums(draws - 1, hits, misses)
+    last_draw_of_sums(draws, draws + 1, hits, misses)
+  }
+}
