@@ -1,35 +1,9 @@
 // Follows the chance of every gene count through regrowing, with no rounding. A chance is a whole
 // number of ways, out of a total that all the states share.
 import big { Nat, power }
-import ./plot { Plot }
+import ./plot { Frequency, Plot }
+import ./stages { Measure, Outcome, Stage, State, added_up, worth }
 import ./ways { nat }
-
-// What's known of the seeds for the next planting.
-type State = pool(carriers: Size)
-
-data Outcome { state: State, ways: Nat }
-
-// What the rules add up over the states.
-spec type Measure = chance | frequency | loss
-
-// The number of genes that a state is expected to pass on with the variant, doubled to be whole.
-spec fn doubled_carriers(state: State) -> Int {
-  match state {
-    :pool(carriers) => 2 * carriers
-  }
-}
-
-spec fn worth(measure: Measure, state: State) -> Int {
-  match measure {
-    :chance => 1
-    :frequency => doubled_carriers(state)
-    :loss => if doubled_carriers(state) == 0 { 1 } else { 0 }
-  }
-}
-
-spec fn added_up(outcomes: [Outcome], measure: Measure) -> Int {
-  outcomes.sum(outcome => outcome.ways.value() * worth(measure, outcome.state))
-}
 
 // Outcomes, with those that have the same state merged.
 type Tally { outcomes: List<Outcome> = [], positions: Map<State, Size> = Map() }
@@ -67,46 +41,8 @@ fn Tally.add_all(edit self, ways: Nat, outcomes: [Outcome]) {
   }
 }
 
-// Draws each gene of a planting at random from seed in which `parts` of `whole` carry the variant.
-fn draw_pool(genes: Size, parts: Int, whole: Int) -> List<Outcome> {
-  claim added_up(result, :chance) == power(whole, genes)
-  claim added_up(result, :frequency) * whole == 2 * genes * parts * power(whole, genes)
-
-  var outcomes = List<Outcome>()
-  for carriers, count in ways.in_any_order(genes, parts, whole - parts) {
-    invariant added_up(outcomes, :chance) == ways.ways_below(genes, carriers, parts, whole - parts)
-    invariant added_up(outcomes, :frequency)
-      == 2 * ways.carriers_below(genes, carriers, parts, whole - parts)
-
-    outcomes.push(Outcome { state: :pool(carriers), ways: count })
-  }
-
-  proof ways.binomial_sums(genes, parts, whole - parts)
-  outcomes
-}
-
-// The number of equally likely ways in which a state goes on to the next.
-fn branches(plot: Plot) -> Nat {
-  claim result.value() == power(plot.genes(), plot.genes())
-
-  nat(plot.genes()).pow(plot.genes())
-}
-
-fn outcomes(plot: Plot, state: State) -> List<Outcome> {
-  spec scale = power(plot.genes(), plot.genes())
-  claim added_up(result, :chance) == scale
-  claim added_up(result, :frequency) == scale * worth(:frequency, state)
-
-  // A lost variant never reappears: all of a lost state's ways lead to lost states.
-  claim added_up(result, :loss) >= scale * worth(:loss, state)
-
-  match state {
-    :pool(carriers) => draw_pool(plot.genes(), carriers, plot.genes())
-  }
-}
-
-fn Tally.step(self, plot: Plot) -> Tally {
-  spec scale = power(plot.genes(), plot.genes())
+fn Tally.step(self, plot: Plot, stage: Stage) -> Tally {
+  spec scale = stage.scale(plot)
   claim result.added_up(:chance) == scale * @added_up(:chance)
   claim result.added_up(:frequency) == scale * @added_up(:frequency)
   claim result.added_up(:loss) >= scale * @added_up(:loss)
@@ -117,7 +53,7 @@ fn Tally.step(self, plot: Plot) -> Tally {
     invariant next.added_up(:frequency) == scale * added_up(@outcomes[..at], :frequency)
     invariant next.added_up(:loss) >= scale * added_up(@outcomes[..at], :loss)
 
-    next.add_all(outcome.ways, outcomes(plot, outcome.state))
+    next.add_all(outcome.ways, stage.outcomes(plot, outcome.state))
   }
 
   next
@@ -135,13 +71,54 @@ pub type Chances { pub readonly plot: Plot, tally: Tally, pub readonly total: Na
 // The number of ways in which the variant is lost.
 pub spec fn Chances.lost(self) -> Int { @tally.added_up(:loss) }
 
+fn Chances.through(self, stage: Stage) -> Chances {
+  claim result.plot == @plot
+  claim result.lost() * @total.value() >= @lost() * result.total.value()
+
+  Chances {
+    plot: @plot,
+    tally: @tally.step(@plot, stage),
+    total: @total.mul(stage.branches(@plot)),
+  }
+}
+
+// Draws the eggs and the pollen that made a planting's seeds, each from `parts` of `whole`.
+fn draw_gametes(plants: Size, parts: Int, whole: Int) -> Tally {
+  require whole > 0
+  spec scale = power(whole, plants)
+  claim result.added_up(:chance) == scale * scale
+  claim result.added_up(:frequency) * whole == 4 * plants * parts * scale * scale
+
+  var tally = Tally {}
+  for eggs, count in ways.in_any_order(plants, parts, whole - parts) {
+    spec so_far = ways.ways_below(plants, eggs, parts, whole - parts)
+    spec eggs_so_far = ways.carriers_below(plants, eggs, parts, whole - parts)
+
+    invariant tally.added_up(:chance) == so_far * scale
+    invariant tally.added_up(:frequency) * whole
+      == 2 * (eggs_so_far * whole + so_far * plants * parts) * scale
+
+    tally.add_all(count, stages.pollinate(plants, eggs, parts, whole))
+  }
+
+  proof ways.binomial_sums(plants, parts, whole - parts)
+  tally
+}
+
 // Draws the first planting from stored seed.
 pub fn sow(plot: Plot) -> Chances {
   claim result.plot == plot
 
+  Frequency { parts, whole } = plot.frequency
+  total = nat(whole).pow(plot.genes())
+  if plot.pollination is :crossing and plot.harvest is :one_seed {
+    proof big.exponents_add(whole, plot.plants, plot.plants)
+    return Chances { plot, tally: draw_gametes(plot.plants, parts, whole), total }.through(:pair_up)
+  }
+
   var tally = Tally {}
-  tally.add_all(nat(1), draw_pool(plot.genes(), plot.frequency.parts, plot.frequency.whole))
-  Chances { plot, tally, total: nat(plot.frequency.whole).pow(plot.genes()) }
+  tally.add_all(nat(1), stages.draw_pool(plot.genes(), parts, whole))
+  Chances { plot, tally, total }
 }
 
 // Grows the seeds, and draws the next planting from their harvest.
@@ -151,7 +128,11 @@ pub fn Chances.regrown(self) -> Chances {
   // The chance of loss never falls.
   claim result.lost() * @total.value() >= @lost() * result.total.value()
 
-  Chances { plot: @plot, tally: @tally.step(@plot), total: @total.mul(branches(@plot)) }
+  match (@plot.harvest, @plot.pollination) {
+    (:pooled, _) => @through(:redraw)
+    (:one_seed, :selfing) => self  // Each pure line's seed is just like its parent.
+    (:one_seed, :crossing) => @through(:lay_eggs).through(:pollinate).through(:pair_up)
+  }
 }
 
 pub fn after(plot: Plot, regrowings: Size) -> Chances {
@@ -166,6 +147,14 @@ pub spec fn ways_in(counts: [Nat]) -> Int { counts.sum(ways => ways.value()) }
 
 pub spec fn carriers_in(counts: [Nat]) -> Int {
   range_list(0, counts.size).sum(carriers => carriers * counts[carriers].value())
+}
+
+fn add_ways(edit counts: [Nat], carriers: Size, ways: Nat) {
+  claim counts[0].value() == (old counts)[0].value() + if carriers == 0 { ways.value() } else { 0 }
+  claim ways_in(counts) == ways_in(old counts) + ways.value()
+  claim carriers_in(counts) == carriers_in(old counts) + carriers * ways.value()
+
+  counts[carriers] = counts[carriers].add(ways)
 }
 
 // Returns the ways, out of `total`, in which 0, 1, 2 … of the genes carry the variant.
@@ -185,8 +174,14 @@ pub fn Chances.gene_counts(self) -> List<Nat> {
     invariant ways_in(counts) == added_up(done, :chance)
     invariant 2 * carriers_in(counts) == added_up(done, :frequency)
 
-    :pool(carriers) = outcome.state
-    counts[carriers] = counts[carriers].add(outcome.ways)
+    carriers = match outcome.state {
+      :pool(genes) => genes
+      :plants(two, one) => 2 * two + one
+      :eggs(_, _) | :gametes(_, _, _) => panic("a regrowing ends with whole seeds")
+    }
+
+    prove worth(:chance, outcome.state) == 1 and worth(:frequency, outcome.state) == 2 * carriers
+    add_ways(edit counts, carriers, outcome.ways)
   }
 
   counts

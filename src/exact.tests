@@ -1,4 +1,4 @@
-import ./plot { Frequency, Pollination }
+import ./plot { Harvest, Pollination }
 
 // A slow model that follows every plant and both of its gene copies, and knows no formulas.
 data Plant { from_egg: Bool, from_pollen: Bool }
@@ -48,7 +48,11 @@ fn model_counts(plot: Plot, regrowings: Int) -> List<Nat> {
     var next = Map<List<Plant>, Nat>()
     for planting, weight in plantings {
       by_mother = planting.map(mother => seeds_of(mother, planting, plot.pollination))
-      places = List.filled(plot.plants, by_mother.flat_map(seeds => seeds))
+      places = match plot.harvest {
+        :pooled => List.filled(plot.plants, by_mother.flat_map(seeds => seeds))
+        :one_seed => by_mother
+      }
+
       add_plantings(edit next, weight, places)
     }
 
@@ -75,6 +79,7 @@ test "matches a model that follows every plant" {
   plot = Plot {
     frequency: each(Frequency { parts: 1, whole: 5 }, Frequency { parts: 2, whole: 3 }),
     pollination: each(Pollination.all),
+    harvest: each(Harvest.all),
     plants: each(1, 2, 3),
   }
 
@@ -84,7 +89,13 @@ test "matches a model that follows every plant" {
 }
 
 test "two pure lines at one half, worked by hand" {
-  plot = Plot { frequency: Frequency { parts: 1, whole: 2 }, pollination: :selfing, plants: 2 }
+  plot = Plot {
+    frequency: Frequency { parts: 1, whole: 2 },
+    pollination: :selfing,
+    harvest: :pooled,
+    plants: 2,
+  }
+
   expect "{after(plot, 0).gene_counts()}" == "[1, 2, 1]"
   expect "{after(plot, 1).gene_counts()} of {after(plot, 1).total}" == "[6, 4, 6] of 16"
 }

@@ -10,10 +10,15 @@ pub table Pollination | genes_per_plant: Int | word: Str {
   crossing            | 2                    | "cross"
 }
 
+// How the seeds for the next planting are chosen.
+pub type Harvest =
+  | pooled    // at random from all the plants' seed, mixed
+  | one_seed  // one from each plant
+
 // This limit only keeps the number of genes within a Size.
 pub type Plants = Int where 1 <= it <= 1 << 40
 
 // A collection that's regrown with the same number of plants each time.
-pub data Plot { frequency: Frequency, pollination: Pollination, plants: Plants }
+pub data Plot { frequency: Frequency, pollination: Pollination, harvest: Harvest, plants: Plants }
 
 pub fn Plot.genes(self) -> Size { @plants * @pollination.genes_per_plant }

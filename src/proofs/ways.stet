@@ -49,6 +49,36 @@ proof fn last_draw_of_sums(draws: Int, end: Int, hits: Int, misses: Int) {
   }
 }
 
+// The ways to pick `picked` things from two groups, with fewer than `end` from the first.
+pub spec fn splits_below(first: Int, second: Int, picked: Int, end: Int) -> Int {
+  if end <= 0 { return 0 }
+  splits_below(first, second, picked, end - 1)
+    + choose(first, end - 1) * choose(second, picked - (end - 1))
+}
+
+proof fn last_of_first_group(first: Int, second: Int, picked: Int, end: Int) {
+  require first > 0
+  decreases end
+  claim splits_below(first, second, picked, end)
+    == splits_below(first - 1, second, picked - 1, end - 1)
+      + splits_below(first - 1, second, picked, end)
+
+  if end > 0 { last_of_first_group(first, second, picked, end - 1) }
+}
+
+// Vandermonde's identity.
+pub proof fn all_splits(first: Int, second: Int, picked: Int) {
+  require first >= 0, second >= 0
+  decreases first
+  claim splits_below(first, second, picked, first + 1) == choose(first + second, picked)
+
+  if first > 0 {
+    all_splits(first - 1, second, picked)
+    all_splits(first - 1, second, picked - 1)
+    last_of_first_group(first, second, picked, first + 1)
+  }
+}
+
 // The binomial theorem, and the mean of a binomial distribution.
 pub proof fn binomial_sums(draws: Int, hits: Int, misses: Int) {
   require draws >= 0
