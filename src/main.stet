@@ -6,9 +6,19 @@ import ./report
 
 // Works out the chance that regrowing a seed collection loses a rare gene variant.
 type Command =
-  | counts(Counts)  // print the exact chance of every gene count
+  | compare(Compare)  // compare pooling the harvest with keeping one seed per plant
+  | counts(Counts)    // print the exact chance of every gene count
 
 Command is cli.Cli
+
+data Compare {
+  frequency: Frequency,      // of the variant in stored seed, as in 0.05, 5% or 1/20
+  pollination: Pollination,  // self or cross
+  plants: Plants,            // in each planting
+  regrowings: Size = 5,      // how many times the seed is regrown
+}
+
+Compare is cli.Cli { pollination as "--pollination KIND" }
 
 data Counts {
   frequency: Frequency,          // of the variant in stored seed, as in 0.05, 5% or 1/20
@@ -33,6 +43,9 @@ fn print(text: Str) -> u8 {
 fn main() -> u8 {
   command = cli.read<Command>("regrow") catch e { return cli.report(e) }
   match command {
+    :compare(Compare { frequency, pollination, plants, regrowings }) => print(
+      report.comparison(Plot { frequency, pollination, harvest: :pooled, plants }, regrowings)
+    )
     :counts(Counts { frequency, pollination, plants, regrowings, harvest }) =>
       print(report.counts(Plot { frequency, pollination, harvest, plants }, regrowings))
   }

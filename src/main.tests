@@ -45,7 +45,26 @@ test "a pure line has two copies or none" with scenarios {
   })
 }
 
+// With two lines at one half, pooling leaves (1 - 1/2^(n + 1)) / 2 lost after n regrowings.
+test "compare shows both harvests after each regrowing" with scenarios {
+  expected = """
+    2 self-pollinated plants, with a variant at 50%
+    Chance that it's lost:
+
+    regrowings    pooled  one seed per plant
+             0  25.0000%            25.0000%
+             1  37.5000%            25.0000%
+             2  43.7500%            25.0000%
+
+    """
+  with_tool(() => {
+    expect run_command("compare --frequency 50% --pollination self --plants 2 --regrowings 2")
+      == CommandResult { stdout: expected }
+  })
+}
+
 test "a wrong option is refused by name" with scenarios {
+  command = each("compare", "counts")
   (arguments, message) = each(
     ("--frequency 0 --pollination self --plants 2", "--frequency must be above 0 and below 1"),
     ("--frequency 1 --pollination self --plants 2", "--frequency must be above 0 and below 1"),
@@ -54,7 +73,7 @@ test "a wrong option is refused by name" with scenarios {
     ("--frequency 5% --pollination self --plants 2 --regrowings -1", "--regrowings"),
   )
   with_tool(() => {
-    outcome = run_command("counts {arguments}")
+    outcome = run_command("{command} {arguments}")
     expect outcome.exit_code == 2 and outcome.stdout == ""
     expect outcome.stderr.contains(message)
   })

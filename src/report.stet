@@ -4,6 +4,7 @@ import unicode
 import ./exact
 import ./percent
 import ./plot { Plot }
+import ./risk
 import ./ways { nat }
 
 fn describe(plot: Plot) -> Text {
@@ -12,6 +13,23 @@ fn describe(plot: Plot) -> Text {
     "{plot.pollination}-pollinated plants",
   )
   "{plants}, with a variant at {plot.frequency}"
+}
+
+// Shows both harvests, whichever the plot has.
+pub fn comparison(plot: Plot, regrowings: Size) -> Text {
+  pooled = risk.history(Plot { ..plot, harvest: :pooled }, regrowings)
+  one_seed = risk.history(Plot { ..plot, harvest: :one_seed }, regrowings)
+  var rows: List<List<Text>> = [["regrowings", "pooled", "one seed per plant"]]
+  for done in 0..=regrowings {
+    rows.push(["{done}", percent.text(pooled[done]), percent.text(one_seed[done])])
+  }
+
+  """
+    {describe(plot)}
+    Chance that it's lost:
+
+    {unicode.format_table(rows, [:right, :right, :right])}
+    """
 }
 
 fn fraction(ways: Nat, total: Nat) -> Text {

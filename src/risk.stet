@@ -1,0 +1,35 @@
+// A plot's *risk* is its exact chance of losing the variant, rounded up to the next millionth. A
+// target is a whole number of millionths, so the risk meets it just when the exact chance does.
+import ./bounds { Bounds }
+import ./exact
+import ./odds
+import ./percent { Millionths }
+import ./plot { Plot }
+import ./ways { nat }
+
+fn exactly(plot: Plot, regrowings: Size) -> Millionths {
+  chances = exact.after(plot, regrowings)
+  percent.rounded_up(chances.gene_counts()[0], chances.total)
+}
+
+// Returns none if the bounds leave the last digit in doubt.
+fn settled(plot: Plot, loss: Bounds) -> Millionths? {
+  // The first sowing can always miss the variant. And as its expected frequency is constant, it
+  // survives at least that often. Large plots come too near the first limit for bounds to tell, and
+  // small ones that are regrown many times come too near the second.
+  absent = plot.frequency.whole - plot.frequency.parts
+  limit = percent.rounded_up(nat(absent), nat(plot.frequency.whole))
+  low = max(percent.rounded_up(nat(loss.low), nat(odds.certain)), 1)
+  high = min(percent.rounded_up(nat(loss.high), nat(odds.certain)), limit)
+  if low == high { low } else { none }
+}
+
+pub fn after(plot: Plot, regrowings: Size) -> Millionths {
+  settled(plot, bounds.losses(plot, regrowings)[regrowings]) else exactly(plot, regrowings)
+}
+
+// Returns the risk at the first sowing, and after each regrowing.
+pub fn history(plot: Plot, regrowings: Size) -> List<Millionths> {
+  losses = bounds.losses(plot, regrowings)
+  List.filled_by(losses.size, done => settled(plot, losses[done]) else exactly(plot, done))
+}

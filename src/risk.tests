@@ -1,0 +1,34 @@
+import ./plot { Frequency, Harvest, Pollination }
+import ./samples { Regrowings, SmallPlot }
+
+fn at_5_percent(pollination: Pollination, harvest: Harvest, plants: Int) -> Plot {
+  Plot { frequency: Frequency { parts: 1, whole: 20 }, pollination, harvest, plants }
+}
+
+test "the risk is the exact chance, rounded up" (sample: SmallPlot, regrowings: Regrowings) {
+  expected = exactly(sample.plot(), regrowings)
+  expect after(sample.plot(), regrowings) == expected
+  expect history(sample.plot(), regrowings).last() == expected
+}
+
+test "a chance of exactly 0.95² isn't rounded up" {
+  expect history(at_5_percent(:selfing, :one_seed, 2), 1) == [902_500, 902_500]
+}
+
+test "a tiny chance isn't shown as none" {
+  expect after(at_5_percent(:selfing, each(Harvest.all), 100_000), 0) == 1
+}
+
+test "in the long run, the variant survives as often as its frequency" {
+  expect after(at_5_percent(:crossing, each(Harvest.all), 4), 5000) == 950_000
+}
+
+test "another plant never raises the risk" (sample: SmallPlot, regrowings: Regrowings) {
+  plot = sample.plot()
+  expect after(Plot { ..plot, plants: plot.plants + 1 }, regrowings) <= after(plot, regrowings)
+}
+
+test "one seed per plant is never riskier" (sample: SmallPlot, regrowings: Regrowings) {
+  expect after(Plot { ..sample.plot(), harvest: :one_seed }, regrowings)
+    <= after(Plot { ..sample.plot(), harvest: :pooled }, regrowings)
+}
