@@ -12,8 +12,12 @@ fn exactly(plot: Plot, regrowings: Size) -> Millionths {
   percent.rounded_up(chances.gene_counts()[0], chances.total)
 }
 
-// Returns none if the bounds leave the last digit in doubt.
-fn settled(plot: Plot, loss: Bounds) -> Millionths? {
+// Past this size, exact fractions can take hours.
+fn is_small(plot: Plot, regrowings: Size) -> Bool { plot.plants <= 100 and regrowings <= 20 }
+
+// The bounds nearly always round to the same millionth. If they don't, exact fractions decide for a
+// small plot, and a large one is given the higher risk.
+fn settle(plot: Plot, regrowings: Size, loss: Bounds) -> Millionths {
   // The first sowing can always miss the variant. And as its expected frequency is constant, it
   // survives at least that often. Large plots come too near the first limit for bounds to tell, and
   // small ones that are regrown many times come too near the second.
@@ -21,15 +25,15 @@ fn settled(plot: Plot, loss: Bounds) -> Millionths? {
   limit = percent.rounded_up(nat(absent), nat(plot.frequency.whole))
   low = max(percent.rounded_up(nat(loss.low), nat(odds.certain)), 1)
   high = min(percent.rounded_up(nat(loss.high), nat(odds.certain)), limit)
-  if low == high { low } else { none }
+  if low < high and is_small(plot, regrowings) { exactly(plot, regrowings) } else { high }
 }
 
 pub fn after(plot: Plot, regrowings: Size) -> Millionths {
-  settled(plot, bounds.losses(plot, regrowings)[regrowings]) else exactly(plot, regrowings)
+  settle(plot, regrowings, bounds.losses(plot, regrowings)[regrowings])
 }
 
 // Returns the risk at the first sowing, and after each regrowing.
 pub fn history(plot: Plot, regrowings: Size) -> List<Millionths> {
   losses = bounds.losses(plot, regrowings)
-  List.filled_by(losses.size, done => settled(plot, losses[done]) else exactly(plot, done))
+  List.filled_by(losses.size, done => settle(plot, done, losses[done]))
 }

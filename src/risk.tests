@@ -15,6 +15,11 @@ test "a chance of exactly 0.95² isn't rounded up" {
   expect history(at_5_percent(:selfing, :one_seed, 2), 1) == [902_500, 902_500]
 }
 
+test "a large plot whose bounds straddle a millionth gets the higher risk" {
+  loss = Bounds { low: odds.certain / 2 - 1, high: odds.certain / 2 + 1 }
+  expect settle(at_5_percent(:crossing, :one_seed, 1_000_000), 5, loss) == 500_001
+}
+
 test "a tiny chance isn't shown as none" {
   expect after(at_5_percent(:selfing, each(Harvest.all), 100_000), 0) == 1
 }
