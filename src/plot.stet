@@ -42,7 +42,9 @@ pub table Harvest | phrase: Str {
 }
 
 // This limit only keeps the number of genes within a Size.
-pub type Plants = Int where 1 <= it <= 1 << 40
+pub const max_plants = 1 << 40
+
+pub type Plants = Int where 1 <= it <= max_plants
 
 // A collection that's regrown with the same number of plants each time.
 pub data Plot { frequency: Frequency, pollination: Pollination, harvest: Harvest, plants: Plants }

@@ -1,0 +1,78 @@
+import ./collection { Amount, Target }
+import ./plot { Frequency, Pollination }
+
+// Generated collections have few possible values, so that ties are common.
+type Step = Int where 0 <= it <= 3
+type Room = Int where 0 <= it <= 24
+
+data Sample { rarity: Step, pollination: Pollination, strictness: Step, spread: Step }
+
+fn collections_of(samples: [Sample]) -> List<Collection> {
+  List.filled_by(samples.size, at => Collection {
+    name: "{at}",
+    frequency: Frequency { parts: 1, whole: [2, 5, 20, 10_000_000][samples[at].rarity] },
+    pollination: samples[at].pollination,
+    target: Target { chance: [1_000_000, 640_000, 250_000, 1][samples[at].strictness] },
+    plant_space: Amount.units([10_000, 10_000, 7_500, 50_000][samples[at].spread]),
+  })
+}
+
+fn shortfall(collection: Collection, chance: Millionths) -> Millionths {
+  if chance > collection.target.chance { chance } else { 0 }
+}
+
+// Tries every sharing, and returns the least that the highest risk among the misses can be.
+fn best_possible(collections: [Collection], room: Int, scheme: Scheme) -> Millionths {
+  first = collections.first() else return 0
+  var best: Millionths = percent.million
+  for plants in 0..=room / first.plant_space.units {
+    others = best_possible(collections[1..], room - plants * first.plant_space.units, scheme)
+    best = min(best, max(shortfall(first, scheme.risk(first, plants)), others))
+  }
+
+  best
+}
+
+test "no other sharing leaves the worst-off collection safer" (
+  samples: [Sample; 3],
+  room: Room,
+  harvest: Harvest,
+) {
+  collections = collections_of(samples)
+  scheme = Scheme { harvest, regrowings: 1 }
+  field = Amount.units(room * 5_000)
+  plan = share(collections, field, scheme)
+  worst = plan.allotments.map(each => shortfall(each.collection, each.risk)).max()
+  expect worst == best_possible(collections, field.units, scheme)
+}
+
+test "no collection gets more than its target needs" (samples: [Sample; 4], room: Room) {
+  scheme = Scheme { harvest: :pooled, regrowings: 1 }
+  for each in share(collections_of(samples), Amount.units(room * 10_000), scheme).allotments {
+    if each.plants > 0 {
+      expect scheme.risk(each.collection, each.plants - 1) > each.collection.target.chance
+    }
+  }
+}
+
+fn plants_given(samples: [Sample], field: Space) -> List<Int> {
+  plan = share(collections_of(samples), field, Scheme { harvest: :one_seed, regrowings: 3 })
+  plan.allotments.map(each => Int(each.plants))
+}
+
+const common = Sample { rarity: 0, pollination: :selfing, strictness: 2, spread: 0 }
+const rare = Sample { ..common, rarity: 1 }
+const hopeless = Sample { ..common, rarity: 3 }
+
+// Two plants at 1/2 meet 25% exactly, and it takes seven at 1/5.
+expect plants_given([common, rare], 100) == [2, 7]
+expect plants_given([common, rare], 6) == [2, 4]
+expect plants_given([rare, rare], 5) == [3, 2]
+expect plants_given([rare, rare], 0) == [0, 0]
+expect plants_given([], 5) == []
+
+// Everyone gets one plant before a variant whose risk still rounds to 100% gets a second.
+expect plants_given([hopeless, common], 2) == [1, 1]
+
+// Space that's too small for a large plant goes to a smaller one.
+expect plants_given([Sample { ..rare, spread: 3 }, common], 9) == [1, 2]
