@@ -1,7 +1,16 @@
 // These tests run the real main on a simulated machine.
 import server/scenarios { CommandResult, run_command, start_command }
 
-fn with_tool(scene: fn()) { scenarios.run(main, autostart: false, scene) }
+const list = """
+  name,frequency,pollination,target,plant_space
+  Barley,50%,self,25%,0.5
+  Bean,20%,self,,
+  """
+
+fn with_tool(scene: fn()) {
+  files = [("list.csv", list), ("bad.csv", "{list}\nRye,5,cross,,")]
+  scenarios.run(main, autostart: false, files: files.map(x => (x.0, x.1.bytes)), scene)
+}
 
 // One plant at one half starts as 1:2:1, and half of the mixed ones are pure after each regrowing.
 test "counts prints exact fractions" with scenarios {
@@ -60,6 +69,62 @@ test "compare shows both harvests after each regrowing" with scenarios {
   with_tool(() => {
     expect run_command("compare --frequency 50% --pollination self --plants 2 --regrowings 2")
       == CommandResult { stdout: expected }
+  })
+}
+
+// Beans are lost 0.8^n of the time with one seed per plant, which first meets 52% at n = 3.
+test "plan stops when every target is met" with scenarios {
+  expected = """
+    Plan for 1 regrowing with one seed per plant
+    Space: 4 planted and 6.5 spare, of 10.5
+
+    collection  pollination  frequency  plants  space  loss pooled  loss one seed  target
+    Barley      self               50%       2      1     37.5000%       25.0000%     25%
+    Bean        self               20%       3      3     62.9334%       51.2000%     52%
+
+    Every collection meets its target.
+
+    """
+  with_tool(() => {
+    expect run_command("plan list.csv --space 10.5 --regrowings 1 --target 52%")
+      == CommandResult { stdout: expected }
+  })
+}
+
+test "plan names those that miss their targets, the worst first, and exits with 1" with scenarios {
+  expected = """
+    Plan for 1 regrowing with a pooled harvest
+    Space: 3 planted and 0 spare, of 3
+
+    collection  pollination  frequency  plants  space  loss pooled  loss one seed  target
+    Barley      self               50%       2      1     37.5000%       25.0000%     25%
+    Bean        self               20%       2      2     72.0000%       64.0000%      5%
+
+    2 collections miss their targets:
+
+    collection      loss  target  plants
+    Bean        72.0000%      5%       2
+    Barley      37.5000%     25%       2
+
+    """
+  with_tool(() => {
+    expect run_command("plan list.csv --space 3 --regrowings 1 --harvest pooled")
+      == CommandResult { exit_code: 1, stdout: expected }
+  })
+}
+
+test "plan refuses wrong input" with scenarios {
+  (arguments, message) = each(
+    ("none.csv --space 3", "no such file"),
+    ("bad.csv --space 3", "line 4"),
+    ("list.csv", "--space"),
+    ("list.csv --space -1", "--space: can't be negative"),
+    ("list.csv --space 3 --target 0", "--target must be from 0.0001% to 100%"),
+  )
+  with_tool(() => {
+    outcome = run_command("plan {arguments}")
+    expect outcome.exit_code == 2 and outcome.stdout == ""
+    expect outcome.stderr.contains(message)
   })
 }
 

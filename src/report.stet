@@ -1,9 +1,12 @@
 // The text that each command prints.
 import big { Nat }
+import parallel
 import unicode
+import ./collection { Amount }
 import ./exact
 import ./percent
-import ./plot { Plot }
+import ./plan { Allotment, Plan, Scheme }
+import ./plot { Harvest, Plot }
 import ./risk
 import ./ways { nat }
 
@@ -64,5 +67,60 @@ pub fn counts(plot: Plot, regrowings: Size) -> Text {
     {unicode.format_table(rows, [:right, :right])}
     Expected frequency: {expected}
 
+    """
+}
+
+fn space_text(space: Amount) -> Text { space.text().without_trailing_zeros() }
+
+fn loss_text(allotment: Allotment, scheme: Scheme, harvest: Harvest) -> Text {
+  if harvest == scheme.harvest { return percent.text(allotment.risk) }
+  percent.text(Scheme { ..scheme, harvest }.risk(allotment.collection, allotment.plants))
+}
+
+fn allotment_row(allotment: Allotment, scheme: Scheme) -> List<Text> {
+  Allotment { collection, plants, .. } = allotment
+  [
+    collection.name,
+    "{collection.pollination}",
+    "{collection.frequency}",
+    "{plants}",
+    space_text(collection.plant_space * plants),
+    loss_text(allotment, scheme, :pooled),
+    loss_text(allotment, scheme, :one_seed),
+    "{collection.target}",
+  ]
+}
+
+fn misses(plan: Plan) -> Text {
+  missed = plan.misses()
+  if missed.is_empty() { return "Every collection meets its target.\n" }
+
+  var rows: List<List<Text>> = [["collection", "loss", "target", "plants"]]
+  for Allotment { collection, plants, risk: chance } in missed {
+    rows.push([collection.name, percent.text(chance), "{collection.target}", "{plants}"])
+  }
+
+  """
+    {missed.size.with_noun("collection misses its target", "collections miss their targets")}:
+
+    {unicode.format_table(rows, [:left, :right, :right, :right])}
+    """
+}
+
+pub fn field_plan(plan: Plan) -> Text {
+  regrowings = plan.scheme.regrowings.with_noun("regrowing", "regrowings")
+  header: List<Text> = [
+    "collection", "pollination", "frequency", "plants", "space", "loss pooled", "loss one seed",
+    "target",
+  ]
+  rows = parallel.map(plan.allotments, allotment => allotment_row(allotment, plan.scheme))
+  planted = space_text(plan.field - plan.spare)
+  alignments: List<unicode.Align> = [:left, :left, :right, :right, :right, :right, :right, :right]
+  """
+    Plan for {regrowings} with {plan.scheme.harvest.phrase}
+    Space: {planted} planted and {space_text(plan.spare)} spare, of {space_text(plan.field)}
+
+    {unicode.format_table([header] + rows, alignments)}
+    {misses(plan)}
     """
 }
