@@ -2,9 +2,10 @@
 import cli
 import io
 import ./collection { Space, Target }
-import ./plan { Scheme }
+import ./plan
 import ./plot { Frequency, Harvest, Plants, Plot, Pollination }
 import ./report
+import ./scheme { Scheme }
 
 // Works out the chance that regrowing a seed collection loses a rare gene variant.
 type Command =

@@ -91,6 +91,7 @@ test "plan stops when every target is met" with scenarios {
   })
 }
 
+// Three barley plants lose it (1 + 8/9 + 1/9) / 8 of the time, which is exactly the target.
 test "plan names those that miss their targets, the worst first, and exits with 1" with scenarios {
   expected = """
     Plan for 1 regrowing with a pooled harvest
@@ -102,9 +103,9 @@ test "plan names those that miss their targets, the worst first, and exits with 
 
     2 collections miss their targets:
 
-    collection      loss  target  plants
-    Bean        72.0000%      5%       2
-    Barley      37.5000%     25%       2
+    collection      loss  target  plants  plants needed
+    Bean        72.0000%      5%       2             22
+    Barley      37.5000%     25%       2              3
 
     """
   with_tool(() => {

@@ -2,19 +2,8 @@
 // variant, among those that still miss their targets and have room for one.
 import ./collection { Collection, Space }
 import ./percent { Millionths }
-import ./plot { Harvest, Plot, max_plants }
-import ./risk
-
-// How every collection is regrown.
-pub data Scheme { harvest: Harvest, regrowings: Size }
-
-// A collection that isn't regrown loses its variant when its stored seed dies.
-pub fn Scheme.risk(self, collection: Collection, plants: Size) -> Millionths {
-  if plants == 0 { return percent.million }
-
-  Collection { frequency, pollination, .. } = collection
-  risk.after(Plot { frequency, pollination, harvest: @harvest, plants }, @regrowings)
-}
+import ./plot { max_plants }
+import ./scheme { Scheme }
 
 pub data Allotment { collection: Collection, plants: Size, risk: Millionths }
 

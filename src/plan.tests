@@ -1,5 +1,5 @@
 import ./collection { Amount, Target }
-import ./plot { Frequency, Pollination }
+import ./plot { Frequency, Harvest, Pollination }
 
 // Generated collections have few possible values, so that ties are common.
 type Step = Int where 0 <= it <= 3

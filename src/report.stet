@@ -4,10 +4,12 @@ import parallel
 import unicode
 import ./collection { Amount }
 import ./exact
+import ./needs { Finder, Goal }
 import ./percent
-import ./plan { Allotment, Plan, Scheme }
-import ./plot { Harvest, Plot }
+import ./plan { Allotment, Plan }
+import ./plot { Harvest, Plot, max_plants }
 import ./risk
+import ./scheme { Scheme }
 import ./ways { nat }
 
 fn describe(plot: Plot) -> Text {
@@ -95,15 +97,23 @@ fn misses(plan: Plan) -> Text {
   missed = plan.misses()
   if missed.is_empty() { return "Every collection meets its target.\n" }
 
-  var rows: List<List<Text>> = [["collection", "loss", "target", "plants"]]
-  for Allotment { collection, plants, risk: chance } in missed {
-    rows.push([collection.name, percent.text(chance), "{collection.target}", "{plants}"])
+  goals =
+    missed.map(each => Goal { collection: each.collection, level: each.collection.target.chance })
+  var rows: List<List<Text>> = [["collection", "loss", "target", "plants", "plants needed"]]
+  for at, needed in Finder(plan.scheme).fewest_plants(goals) {
+    rows.push([
+      missed[at].collection.name,
+      percent.text(missed[at].risk),
+      "{missed[at].collection.target}",
+      "{missed[at].plants}",
+      if needed is some(plants) { "{plants}" } else { "over {max_plants}" },
+    ])
   }
 
   """
     {missed.size.with_noun("collection misses its target", "collections miss their targets")}:
 
-    {unicode.format_table(rows, [:left, :right, :right, :right])}
+    {unicode.format_table(rows, [:left, :right, :right, :right, :right])}
     """
 }
 
