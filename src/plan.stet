@@ -1,6 +1,7 @@
 // Shares a field among collections. Each plant goes to the collection that's likeliest to lose its
 // variant, among those that still miss their targets and have room for one.
 import ./collection { Collection, Space }
+import ./needs { Finder, Goal }
 import ./percent { Millionths }
 import ./plot { max_plants }
 import ./scheme { Scheme }
@@ -46,15 +47,85 @@ fn Plan.most_vulnerable(self) -> Size? {
   if @allotments[at].can_grow(@spare) { at } else { none }
 }
 
-fn Plan.add_plant(edit self, at: Size) {
-  proved require at < @allotments.size, @allotments[at].can_grow(@spare)
+fn Plan.add_plants(edit self, at: Size, extra: Size) {
+  proved require at < @allotments.size
+  proved require extra * @allotments[at].collection.plant_space.units <= @spare.units
 
   Allotment { collection, plants, .. } = @allotments[at]
-  @spare -= collection.plant_space
+  @spare -= collection.plant_space * extra
   @allotments[at] = Allotment {
     collection,
-    plants: plants + 1,
-    risk: @scheme.risk(collection, plants + 1),
+    plants: plants + extra,
+    risk: @scheme.risk(collection, plants + extra),
+  }
+}
+
+// A collection that can't grow is content with any risk.
+fn Allotment.goal(self, level: Millionths, spare: Space) -> Goal {
+  room = min(spare.units / @collection.plant_space.units, max_plants - @plants)
+  Goal {
+    collection: @collection,
+    level: if @can_grow(spare) { max(level, @collection.target.chance) } else { percent.million },
+    most_plants: @plants + room,
+  }
+}
+
+// More plants for the allotment at a position, and the ten-thousandths of space that they take.
+data Growth { at: Size, extra: Size, units: Int }
+
+spec fn Plan.has_room_for(self, growths: [Growth]) -> Bool {
+  growths.sum(growth => growth.units) <= @spare.units and every growth in growths {
+    growth.at < @allotments.size
+      and growth.units == growth.extra * @allotments[growth.at].collection.plant_space.units >= 0
+  }
+}
+
+// Returns what would bring every risk down to `level` or its target, or none if that doesn't fit.
+fn Plan.growth_to(self, level: Millionths, edit finder: Finder) -> List<Growth>? {
+  claim if result is some(growths) { @has_room_for(growths) }
+
+  var growths = List<Growth>(), spare = @spare.units
+  for at, needed in finder.fewest_plants(@allotments.map(each => each.goal(level, @spare))) {
+    invariant @has_room_for(growths) and spare == @spare.units - growths.sum(each => each.units)
+
+    extra = (try needed) - @allotments[at].plants
+    if extra <= 0 { continue }
+    units = extra * @allotments[at].collection.plant_space.units
+    if units > spare { return none }
+    spare -= units
+    growths.push(Growth { at, extra, units })
+  }
+
+  growths
+}
+
+// Finds the lowest level that fits. Adding a plant at a time would pass through the same plan, but
+// would work out the risk for every number of plants on the way.
+fn Plan.longest_leap(self, edit finder: Finder) -> List<Growth> {
+  claim @has_room_for(result)
+
+  if @growth_to(0, edit finder) is some(to_targets) { return to_targets }
+
+  var best = List<Growth>(), too_low = 0, fits = percent.million
+  while fits - too_low > 1 {
+    level = (too_low + fits) / 2
+    if @growth_to(level, edit finder) is some(growths) {
+      best = growths
+      fits = level
+    } else {
+      too_low = level
+    }
+  }
+
+  best
+}
+
+fn Plan.leap(edit self, edit finder: Finder) {
+  growths = @longest_leap(edit finder)
+  for done, growth in growths {
+    invariant @has_room_for(growths[done..])
+
+    @add_plants(growth.at, growth.extra)
   }
 }
 
@@ -75,9 +146,17 @@ pub fn share(collections: [Collection], field: Space, scheme: Scheme) -> Plan {
       or allotment.plants >= max_plants
   }
 
-  var plan = Plan.empty(collections, field, scheme)
-  while plan.most_vulnerable() is some(at) { plan.add_plant(at) }
-  plan
+  var plan = Plan.empty(collections, field, scheme), finder = Finder(scheme)
+  loop {
+    plan.leap(edit finder)
+
+    // Single plants settle the ties. If they go on for long, a collection with large plants has run
+    // out of room, and the others can leap again.
+    for _ in 0..=collections.size {
+      at = plan.most_vulnerable() else return plan
+      plan.add_plants(at, 1)
+    }
+  }
 }
 
 // Returns those that miss their targets, the likeliest to lose its variant first.

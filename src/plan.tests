@@ -55,6 +55,46 @@ test "no collection gets more than its target needs" (samples: [Sample; 4], room
   }
 }
 
+// Gives out every plant singly, with no leaps.
+fn plant_by_plant(collections: [Collection], field: Space, scheme: Scheme) -> List<Int> {
+  var plants = List.filled(collections.size, 0), spare: Amount = field
+  loop {
+    var candidates = List<(Int, Int, Int)>()
+    for at, collection in collections {
+      chance = scheme.risk(collection, plants[at])
+      if chance > collection.target.chance and collection.plant_space <= spare {
+        candidates.push((-chance, plants[at], at))
+      }
+    }
+
+    (_, _, chosen) = candidates.min() else return plants
+    plants[chosen] += 1
+    spare -= collections[chosen].plant_space
+  }
+}
+
+test "leaping gives the same plan as single plants do" (
+  samples: [Sample; 4],
+  room: Room,
+  harvest: Harvest,
+) {
+  collections = collections_of(samples)
+  scheme = Scheme { harvest, regrowings: 1 }
+  field = Amount.units(room * 12_500)
+  expect share(collections, field, scheme).allotments.map(each => Int(each.plants))
+    == plant_by_plant(collections, field, scheme)
+}
+
+test "a huge field of tiny plants is shared in leaps, even after a large plant runs out of room" {
+  [tiny, large] = collections_of([hopeless, rare]) else panic("there are two")
+  collections = [
+    Collection { ..tiny, plant_space: 0.0001, target: Target { chance: 1 } },
+    Collection { ..large, plant_space: 1000, target: Target { chance: 1 } },
+  ]
+  plan = share(collections, 1900, Scheme { harvest: :one_seed, regrowings: 1 })
+  expect plan.allotments.map(each => Int(each.plants)) == [9_000_000, 1]
+}
+
 fn plants_given(samples: [Sample], field: Space) -> List<Int> {
   plan = share(collections_of(samples), field, Scheme { harvest: :one_seed, regrowings: 3 })
   plan.allotments.map(each => Int(each.plants))
