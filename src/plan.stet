@@ -61,7 +61,7 @@ fn Plan.add_plants(edit self, at: Size, extra: Size) {
 }
 
 // A collection that can't grow is content with any risk.
-fn Allotment.goal(self, level: Millionths, spare: Space) -> Goal {
+fn Allotment.goal(self, level: Int, spare: Space) -> Goal {
   room = min(spare.units / @collection.plant_space.units, max_plants - @plants)
   Goal {
     collection: @collection,
@@ -80,40 +80,67 @@ spec fn Plan.has_room_for(self, growths: [Growth]) -> Bool {
   }
 }
 
-// Returns what would bring every risk down to `level` or its target, or none if that doesn't fit.
-fn Plan.growth_to(self, level: Millionths, edit finder: Finder) -> List<Growth>? {
+// A point in the order in which plants are given out. It's reached when no collection's risk is
+// above `level`, and those at that level have `plants` plants. The second part matters for a very
+// rare variant, whose risk can round to the same level for billions of plants.
+data Mark { level: Millionths, plants: Size }
+
+const marks_per_level = max_plants + 1
+
+// At this mark the level is 0, so every collection has met its target.
+const last_mark = percent.million * marks_per_level
+
+fn Mark.numbered(number: Int) -> Mark {
+  Mark { level: percent.million - number / marks_per_level, plants: number % marks_per_level }
+}
+
+// Returns each collection's plants at the mark, or none if one of them alone has no room.
+fn Plan.plants_at(self, mark: Mark, edit finder: Finder) -> List<Size>? {
+  to_reach = finder.fewest_plants(@allotments.map(each => each.goal(mark.level, @spare)))
+  to_pass = finder.fewest_plants(@allotments.map(each => each.goal(mark.level - 1, @spare)))
+  var plants = List<Size>()
+  for at, reached in to_reach {
+    tied = if to_pass[at] is some(passed) { min(passed, mark.plants) } else { mark.plants }
+    plants.push(max(try reached, tied))
+  }
+
+  plants
+}
+
+// Returns what would bring the plan to the mark, or none if that doesn't fit.
+fn Plan.growth_to(self, mark: Mark, edit finder: Finder) -> List<Growth>? {
   claim if result is some(growths) { @has_room_for(growths) }
 
   var growths = List<Growth>(), spare = @spare.units
-  for at, needed in finder.fewest_plants(@allotments.map(each => each.goal(level, @spare))) {
+  for at, plants in try @plants_at(mark, edit finder) {
     invariant @has_room_for(growths) and spare == @spare.units - growths.sum(each => each.units)
 
-    extra = (try needed) - @allotments[at].plants
+    extra = plants - @allotments[at].plants
     if extra <= 0 { continue }
-    units = extra * @allotments[at].collection.plant_space.units
-    if units > spare { return none }
-    spare -= units
-    growths.push(Growth { at, extra, units })
+    plant_units = @allotments[at].collection.plant_space.units
+    if extra > spare / plant_units { return none }
+    spare -= extra * plant_units
+    growths.push(Growth { at, extra, units: extra * plant_units })
   }
 
   growths
 }
 
-// Finds the lowest level that fits. Adding a plant at a time would pass through the same plan, but
+// Finds the furthest mark that fits. Adding a plant at a time would pass through the same plan, but
 // would work out the risk for every number of plants on the way.
 fn Plan.longest_leap(self, edit finder: Finder) -> List<Growth> {
   claim @has_room_for(result)
 
-  if @growth_to(0, edit finder) is some(to_targets) { return to_targets }
+  if @growth_to(Mark.numbered(last_mark), edit finder) is some(to_targets) { return to_targets }
 
-  var best = List<Growth>(), too_low = 0, fits = percent.million
-  while fits - too_low > 1 {
-    level = (too_low + fits) / 2
-    if @growth_to(level, edit finder) is some(growths) {
+  var best = List<Growth>(), fits = 0, too_far = last_mark
+  while too_far - fits > 1 {
+    middle = (fits + too_far) / 2
+    if @growth_to(Mark.numbered(middle), edit finder) is some(growths) {
       best = growths
-      fits = level
+      fits = middle
     } else {
-      too_low = level
+      too_far = middle
     }
   }
 
@@ -150,8 +177,8 @@ pub fn share(collections: [Collection], field: Space, scheme: Scheme) -> Plan {
   loop {
     plan.leap(edit finder)
 
-    // Single plants settle the ties. If they go on for long, a collection with large plants has run
-    // out of room, and the others can leap again.
+    // Single plants settle the last ties. If they go on for long, a collection with large plants
+    // has run out of room, and the others can leap again.
     for _ in 0..=collections.size {
       at = plan.most_vulnerable() else return plan
       plan.add_plants(at, 1)

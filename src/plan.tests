@@ -95,6 +95,19 @@ test "a huge field of tiny plants is shared in leaps, even after a large plant r
   expect plan.allotments.map(each => Int(each.plants)) == [9_000_000, 1]
 }
 
+test "a huge field is shared in leaps, even while every risk rounds to the same level" {
+  collections = collections_of([hopeless, hopeless]).map(each => {
+    Collection { ..each, frequency: Frequency { parts: 1, whole: Int.max_value() } }
+  })
+
+  (field, expected): (Space, List<Int>) = each(
+    (2_000_000_001, [1_000_000_001, 1_000_000_000]),
+    (900_000_000_000_000, [max_plants, max_plants]),
+  )
+  plan = share(collections, field, Scheme { harvest: :one_seed, regrowings: 1 })
+  expect plan.allotments.map(each => Int(each.plants)) == expected
+}
+
 fn plants_given(samples: [Sample], field: Space) -> List<Int> {
   plan = share(collections_of(samples), field, Scheme { harvest: :one_seed, regrowings: 3 })
   plan.allotments.map(each => Int(each.plants))
