@@ -1,6 +1,7 @@
 // Reads the command line, and prints the report that it asks for.
 import cli
 import io
+import system
 import ./collection { Space, Target }
 import ./plan
 import ./plot { Frequency, Harvest, Plants, Plot, Pollination }
@@ -67,7 +68,7 @@ fn print(text: Str, exit_code: u8 = succeeded) -> u8 {
 fn run_plan(file: cli.File, field: Field) -> u8 {
   text = io.read_text(file.path()) catch e { return io.report(bad_input, "regrow: {e}") }
   collections = collection.read_list(text, field.target) catch e {
-    return io.report(bad_input, "regrow: {file}: {e}")
+    return io.report(bad_input, "regrow: {file}: {system.unquoted_line("{e}")}")
   }
 
   scheme = Scheme { harvest: field.harvest, regrowings: field.regrowings }

@@ -117,7 +117,7 @@ test "plan names those that miss their targets, the worst first, and exits with 
 test "plan refuses wrong input" with scenarios {
   (arguments, message) = each(
     ("none.csv --space 3", "no such file"),
-    ("bad.csv --space 3", "line 4"),
+    ("bad.csv --space 3", "bad.csv: frequency: must be above 0 and below 1"),
     ("list.csv", "--space"),
     ("list.csv --space -1", "--space: can't be negative"),
     ("list.csv --space 3 --target 0", "--target must be from 0.0001% to 100%"),
