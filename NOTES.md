@@ -16,7 +16,18 @@
 1. A lost variant never reappears.
 2. The chances of all gene counts total exactly one.
 3. The variant's expected frequency stays exactly the same.
-4. A chance of loss that I'm shown is the exact one, and rounding never makes it look safer.
+4. A chance of loss that I'm shown is never below the exact one, and differs only in rounding.
 5. The plan never exceeds the field space.
 6. The plan names every collection that misses its target, and no other.
 7. No other sharing of the field leaves the worst-off collection that misses its target safer.
+
+## Other rules
+- A tie in risk, as shown, goes to the collection with the fewest plants, and then to the first listed.
+- Space that's too small for the most vulnerable collection's next plant goes to the next that fits.
+- Space that no target needs is left spare.
+- A collection with no plants has a 100% chance of loss. A target of 100% therefore gets it none.
+- A chance that's exactly at the target meets it.
+- A frequency of 0 or 1 is refused, as is a target of 0 or one that isn't a multiple of 0.0001%.
+- A frequency has at most 18 decimal places, and a space at most 4.
+- Column names ignore case, and may have a space or a hyphen for the underscore. Other columns and
+  blank rows are ignored. A file with no collections is refused.
