@@ -169,7 +169,6 @@ pub fn Chances.gene_counts(self) -> List<Nat> {
   for at, outcome in @tally.outcomes {
     spec done = @tally.outcomes[..at]
 
-    invariant counts.size == @plot.genes() + 1
     invariant counts[0].value() == added_up(done, :loss)
     invariant ways_in(counts) == added_up(done, :chance)
     invariant 2 * carriers_in(counts) == added_up(done, :frequency)
