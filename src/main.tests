@@ -114,6 +114,15 @@ test "plan names those that miss their targets, the worst first, and exits with 
   })
 }
 
+// Two barley plants lose it exactly 25% of the time, which no bounds can tell from just over.
+test "a chance that's exactly at the target meets it, however many regrowings" with scenarios {
+  regrowings = each(20, 21, 100)
+  with_tool(() => {
+    outcome = run_command("plan list.csv --space 1 --target 100% --regrowings {regrowings}")
+    expect outcome.exit_code == 0 and outcome.stdout.contains("25.0000%     25%")
+  })
+}
+
 test "plan refuses wrong input" with scenarios {
   (arguments, message) = each(
     ("none.csv --space 3", "no such file"),

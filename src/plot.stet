@@ -50,3 +50,6 @@ pub type Plants = Int where 1 <= it <= max_plants
 pub data Plot { frequency: Frequency, pollination: Pollination, harvest: Harvest, plants: Plants }
 
 pub fn Plot.genes(self) -> Size { @plants * @pollination.genes_per_plant }
+
+// A pure line's one seed is just like its parent, so regrowing such a plot changes nothing.
+pub fn Plot.never_changes(self) -> Bool { @harvest is :one_seed and @pollination is :selfing }

@@ -25,7 +25,8 @@ fn settle(plot: Plot, regrowings: Size, loss: Bounds) -> Millionths {
   limit = percent.rounded_up(nat(absent), nat(plot.frequency.whole))
   low = max(percent.rounded_up(nat(loss.low), nat(odds.certain)), 1)
   high = min(percent.rounded_up(nat(loss.high), nat(odds.certain)), limit)
-  if low < high and is_small(plot, regrowings) { exactly(plot, regrowings) } else { high }
+  changes = if plot.never_changes() { 0 } else { regrowings }
+  if low < high and is_small(plot, changes) { exactly(plot, changes) } else { high }
 }
 
 pub fn after(plot: Plot, regrowings: Size) -> Millionths {

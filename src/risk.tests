@@ -12,7 +12,9 @@ test "the risk is the exact chance, rounded up" (sample: SmallPlot, regrowings: 
 }
 
 test "a chance of exactly 0.95² isn't rounded up" {
-  expect history(at_5_percent(:selfing, :one_seed, 2), 1) == [902_500, 902_500]
+  regrowings = each(1, 20, 21, 1000)
+  expect history(at_5_percent(:selfing, :one_seed, 2), regrowings)
+    == List.filled(regrowings + 1, 902_500)
 }
 
 test "a large plot whose bounds straddle a millionth gets the higher risk" {
