@@ -1,3 +1,4 @@
+import ./ancestors
 import ./exact
 import ./plot { Harvest, Pollination }
 import ./samples { Regrowings, SmallPlot }
@@ -27,4 +28,28 @@ test "so it is when states are too unlikely to keep" {
   }
 
   expect_tight_bounds(plot, 2)
+}
+
+fn expect_near_ancestry(plot: Plot, regrowings: Size) {
+  Bounds { low, high } = losses(plot, regrowings)[regrowings]
+  expected = ancestors.chance_of_loss(plot, regrowings)
+  for bound in [low, high] {
+    expect (F64(bound) / F64(certain) - expected).abs() < ancestors.tolerance
+  }
+}
+
+test "the bounds agree with tracing ancestors" (sample: SmallPlot, regrowings: Regrowings) {
+  expect_near_ancestry(sample.plot(), regrowings)
+}
+
+test "so they do for hundreds of plants, and for many regrowings" {
+  (whole, plants, regrowings) = each((50, 101, 5), (200, 250, 3), (20, 30, 21), (7, 12, 100))
+  plot = Plot {
+    frequency: Frequency { parts: 1, whole },
+    pollination: each(Pollination.all),
+    harvest: each(Harvest.all),
+    plants,
+  }
+
+  expect_near_ancestry(plot, regrowings)
 }

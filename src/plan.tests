@@ -1,5 +1,6 @@
+import ./ancestors
 import ./collection { Amount, Target }
-import ./plot { Frequency, Harvest, Pollination }
+import ./plot { Frequency, Harvest, Plot, Pollination }
 
 // Generated collections have few possible values, so that ties are common.
 type Step = Int where 0 <= it <= 3
@@ -106,6 +107,31 @@ test "a huge field is shared in leaps, even while every risk rounds to the same 
   )
   plan = share(collections, field, Scheme { harvest: :one_seed, regrowings: 1 })
   expect plan.allotments.map(each => Int(each.plants)) == expected
+}
+
+test "past 100 plants or 20 regrowings, each verdict is the one that tracing ancestors gives" {
+  set_time_limit(120s)
+  (whole, field, regrowings): (Int, Space, Size) = each((150, 650, 2), (7, 150, 21))
+  harvest = each(Harvest.all)
+  kinds: List<(Pollination, Millionths)> = [(:crossing, 400_000), (:crossing, 1), (:selfing, 1)]
+  collections = kinds.map(((pollination, chance)) => Collection {
+    name: "{pollination} {chance}",
+    frequency: Frequency { parts: 1, whole },
+    pollination,
+    target: Target { chance },
+    plant_space: 1,
+  })
+
+  plan = share(collections, field, Scheme { harvest, regrowings })
+  expect regrowings > 20 or plan.allotments.all(each => each.plants > 100)
+  expect plan.misses().size == 2
+  for allotment in plan.allotments {
+    Collection { frequency, pollination, target, .. } = allotment.collection
+    plot = Plot { frequency, pollination, harvest, plants: allotment.plants }
+    expected = ancestors.risk_of(plot, regrowings)
+    expect allotment.risk == expected
+    expect plan.misses().has(allotment) == (expected > target.chance)
+  }
 }
 
 fn plants_given(samples: [Sample], field: Space) -> List<Int> {

@@ -1,3 +1,4 @@
+import ./ancestors
 import ./plot { Frequency, Harvest, Pollination }
 import ./samples { Regrowings, SmallPlot }
 
@@ -9,6 +10,14 @@ test "the risk is the exact chance, rounded up" (sample: SmallPlot, regrowings: 
   expected = exactly(sample.plot(), regrowings)
   expect after(sample.plot(), regrowings) == expected
   expect history(sample.plot(), regrowings).last() == expected
+}
+
+test "so it is past 100 plants or 20 regrowings, where exact fractions aren't used" {
+  (plants, regrowings) = each((101, 2), (15, 22))
+  plot = at_5_percent(each(Pollination.all), each(Harvest.all), plants)
+  expected = List.filled_by(regrowings + 1, done => ancestors.risk_of(plot, done))
+  expect history(plot, regrowings).map(risk => Int(risk)) == expected
+  expect after(plot, regrowings) == expected[regrowings]
 }
 
 test "a chance of exactly 0.95² isn't rounded up" {
