@@ -1,3 +1,4 @@
+import ./ancestors
 import ./collection { Target }
 import ./plot { Frequency, Harvest, Pollination }
 import ./samples { SmallPlot }
@@ -33,4 +34,14 @@ test "very rare variants" {
 
   found = Finder(Scheme { harvest: :one_seed, regrowings: 5 }).fewest_plants(goals)
   expect found[0] == 2_995_731 and found[1] is none
+}
+
+test "hundreds of plants are just enough, by tracing ancestors" {
+  scheme = Scheme { harvest: each(Harvest.all), regrowings: 3 }
+  collection = collection_with(Frequency { parts: 1, whole: 50 }, each(Pollination.all))
+  [some(plants)] = Finder(scheme).fewest_plants([Goal { collection, level: 50_000 }])
+    else panic("some number of plants is enough")
+  expect plants > 100
+  expect ancestors.risk_of(scheme.plot(collection, plants), 3) <= 50_000
+  expect ancestors.risk_of(scheme.plot(collection, plants - 1), 3) > 50_000
 }

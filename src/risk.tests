@@ -44,6 +44,50 @@ test "another plant never raises the risk" (sample: SmallPlot, regrowings: Regro
   expect after(Plot { ..plot, plants: plot.plants + 1 }, regrowings) <= after(plot, regrowings)
 }
 
+type ManyPlants = Int where 1 <= it <= 1000
+type Copies = Int where 1 <= it <= 20
+
+// The first planting is expected to have `copies` of the variant, so that the risk is neither
+// nearly certain nor too small to show.
+test "nor does it among hundreds of plants" (
+  plants: ManyPlants,
+  copies: Copies,
+  pollination: Pollination,
+  harvest: Harvest,
+  regrowings: Regrowings,
+) {
+  frequency = Frequency { parts: copies, whole: 2 * plants + copies }
+  plot = Plot { frequency, pollination, harvest, plants }
+  expect after(Plot { ..plot, plants: plants + 1 }, regrowings) <= after(plot, regrowings)
+}
+
+test "nor does it at any step from 1 plant to 120, across the change of method at 100" {
+  set_time_limit(120s)
+  frequency = Frequency { parts: 1, whole: each(30, 1000, 1_000_000_000) }
+  plot = Plot {
+    frequency,
+    pollination: each(Pollination.all),
+    harvest: each(Harvest.all),
+    plants: 1,
+  }
+
+  risks = List.filled_by(120, more => after(Plot { ..plot, plants: 1 + more }, 2))
+  expect risks.reversed().is_sorted()
+}
+
+// Here a plant changes the chance by less than the bounds are apart, so rounding could undo it.
+test "nor does it where a very rare variant's risk steps down a millionth" {
+  (whole, from, expected) = each(
+    (1_000_000_000_000_000_000, 1_000_000_499_000, 1_000_000),
+    (20_000_000_000, 276_310_211_000, 2),
+  )
+  frequency = Frequency { parts: 1, whole }
+  plot = Plot { frequency, pollination: :selfing, harvest: :one_seed, plants: from }
+  risks = List.filled_by(2000, more => after(Plot { ..plot, plants: from + more }, 5))
+  expect risks.reversed().is_sorted()
+  expect risks.first() == expected and risks.last() == expected - 1
+}
+
 test "one seed per plant is never riskier" (sample: SmallPlot, regrowings: Regrowings) {
   expect after(Plot { ..sample.plot(), harvest: :one_seed }, regrowings)
     <= after(Plot { ..sample.plot(), harvest: :pooled }, regrowings)
