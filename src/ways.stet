@@ -8,6 +8,7 @@ pub spec fn choose(count: Int, picked: Int) -> Int {
   claim result >= 0
   claim if picked < 0 or picked > count { result == 0 }
   claim if picked == 0 and count >= 0 { result == 1 }
+  claim if 0 <= picked <= count { result > 0 }
 
   if picked < 0 or picked > count { return 0 }
   if count == 0 { 1 } else { choose(count - 1, picked - 1) + choose(count - 1, picked) }

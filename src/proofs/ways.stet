@@ -1,7 +1,7 @@
 // The facts about binomial coefficients that the rules of regrowing rest on.
 part of ways
 
-proof fn next_choice(count: Int, picked: Int) {
+pub proof fn next_choice(count: Int, picked: Int) {
   require count >= 0
   decreases count
   claim choose(count, picked + 1) * (picked + 1) == choose(count, picked) * (count - picked)
