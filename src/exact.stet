@@ -1,9 +1,10 @@
 // Follows the chance of every gene count through regrowing, with no rounding. A chance is a whole
 // number of ways, out of a total that all the states share.
 import big { Nat, power }
+import ./model { Question }
 import ./plot { Frequency, Plot }
 import ./stages { Measure, Outcome, Stage, State, added_up, worth }
-import ./ways { nat }
+import ./ways { factorial, nat }
 
 // Outcomes, with those that have the same state merged.
 type Tally { outcomes: List<Outcome> = [], positions: Map<State, Size> = Map() }
@@ -46,12 +47,24 @@ fn Tally.step(self, plot: Plot, stage: Stage) -> Tally {
   claim result.added_up(:chance) == scale * @added_up(:chance)
   claim result.added_up(:frequency) == scale * @added_up(:frequency)
   claim result.added_up(:loss) >= scale * @added_up(:loss)
+  claim every question: Question {
+    if question.regrowings >= 0 {
+      result.added_up(:future(plot, question)) * stage.orders(plot)
+        == @added_up(:future(plot, question.later(stage.regrowings())))
+    }
+  }
 
   var next = Tally {}
   for at, outcome in @outcomes {
     invariant next.added_up(:chance) == scale * added_up(@outcomes[..at], :chance)
     invariant next.added_up(:frequency) == scale * added_up(@outcomes[..at], :frequency)
     invariant next.added_up(:loss) >= scale * added_up(@outcomes[..at], :loss)
+    invariant every question: Question {
+      if question.regrowings >= 0 {
+        next.added_up(:future(plot, question)) * stage.orders(plot)
+          == added_up(@outcomes[..at], :future(plot, question.later(stage.regrowings())))
+      }
+    }
 
     next.add_all(outcome.ways, stage.outcomes(plot, outcome.state))
   }
@@ -71,9 +84,29 @@ pub type Chances { pub readonly plot: Plot, tally: Tally, pub readonly total: Na
 // The number of ways in which the variant is lost.
 pub spec fn Chances.lost(self) -> Int { @tally.added_up(:loss) }
 
+// The ways in which these seeds lead to an event.
+pub spec fn Chances.future(self, question: Question) -> Int {
+  @tally.added_up(:future(@plot, question))
+}
+
+// The ways in which this many of the genes carry the variant.
+pub spec fn Chances.with_carriers(self, carriers: Int) -> Int {
+  @future(Question { event: :carriers(carriers), regrowings: 0 })
+}
+
+// How many of the model's ways each way of drawing a planting stands for.
+pub spec fn orders(plot: Plot) -> Int {
+  if model.has_pairs(plot) { factorial(plot.plants) } else { 1 }
+}
+
 fn Chances.through(self, stage: Stage) -> Chances {
-  claim result.plot == @plot
+  claim result.plot == @plot and result.total.value() == @total.value() * stage.scale(@plot)
   claim result.lost() * @total.value() >= @lost() * result.total.value()
+  claim every question: Question {
+    if question.regrowings >= 0 {
+      result.future(question) * stage.orders(@plot) == @future(question.later(stage.regrowings()))
+    }
+  }
 
   Chances {
     plot: @plot,
@@ -82,13 +115,19 @@ fn Chances.through(self, stage: Stage) -> Chances {
   }
 }
 
-// Draws the eggs and the pollen that made a planting's seeds, each from `parts` of `whole`.
-fn draw_gametes(plants: Size, parts: Int, whole: Int) -> Tally {
-  require whole > 0
-  spec scale = power(whole, plants)
+// Draws the eggs and the pollen that made the first planting's seeds.
+fn draw_gametes(plot: Plot) -> Tally {
+  spec scale = power(plot.frequency.whole, plot.plants)
   claim result.added_up(:chance) == scale * scale
-  claim result.added_up(:frequency) * whole == 4 * plants * parts * scale * scale
+  claim result.added_up(:frequency) * plot.frequency.whole
+    == 4 * plot.plants * plot.frequency.parts * scale * scale
+  claim if model.has_pairs(plot) {
+    every question: Question {
+      result.added_up(:future(plot, question)) == question.ways(plot, :stored)
+    }
+  }
 
+  Plot { plants, frequency: Frequency { parts, whole }, .. } = plot
   var tally = Tally {}
   for eggs, count in ways.in_any_order(plants, parts, whole - parts) {
     spec so_far = ways.ways_below(plants, eggs, parts, whole - parts)
@@ -97,6 +136,10 @@ fn draw_gametes(plants: Size, parts: Int, whole: Int) -> Tally {
     invariant tally.added_up(:chance) == so_far * scale
     invariant tally.added_up(:frequency) * whole
       == 2 * (eggs_so_far * whole + so_far * plants * parts) * scale
+    invariant every question: Question {
+      tally.added_up(:future(plot, question))
+        == question.ways_below(plot, :binomial(plants, parts, whole), :first_eggs, 0, eggs)
+    }
 
     tally.add_all(count, stages.pollinate(plants, eggs, parts, whole))
   }
@@ -107,13 +150,18 @@ fn draw_gametes(plants: Size, parts: Int, whole: Int) -> Tally {
 
 // Draws the first planting from stored seed.
 pub fn sow(plot: Plot) -> Chances {
-  claim result.plot == plot
+  claim result.plot == plot and result.total.value() * orders(plot) == model.sowings(plot)
+  claim every question: Question {
+    if question.regrowings >= 0 {
+      result.future(question) * orders(plot) == question.ways(plot, :stored)
+    }
+  }
 
   Frequency { parts, whole } = plot.frequency
   total = nat(whole).pow(plot.genes())
   if plot.pollination is :crossing and plot.harvest is :one_seed {
     proof big.exponents_add(whole, plot.plants, plot.plants)
-    return Chances { plot, tally: draw_gametes(plot.plants, parts, whole), total }.through(:pair_up)
+    return Chances { plot, tally: draw_gametes(plot), total }.through(:pair_up)
   }
 
   var tally = Tally {}
@@ -128,6 +176,18 @@ pub fn Chances.regrown(self) -> Chances {
   // The chance of loss never falls.
   claim result.lost() * @total.value() >= @lost() * result.total.value()
 
+  // It takes just one of the model's regrowings.
+  claim if model.drawn(@plot, 1) == 0 {
+    identical(result, self)
+  } else {
+    result.total.value() * orders(@plot) == @total.value() * model.harvests(@plot)
+      and every question: Question {
+        if question.regrowings >= 0 {
+          result.future(question) * orders(@plot) == @future(question.later(1))
+        }
+      }
+  }
+
   match (@plot.harvest, @plot.pollination) {
     (:pooled, _) => @through(:redraw)
     (:one_seed, :selfing) => self  // Each pure line's seed is just like its parent.
@@ -138,8 +198,29 @@ pub fn Chances.regrown(self) -> Chances {
 pub fn after(plot: Plot, regrowings: Size) -> Chances {
   claim result.plot == plot
 
+  // Each gene count has the chance that the model gives it after this many regrowings.
+  claim every carriers: Size {
+    result.with_carriers(carriers) * model.all_ways(plot, regrowings)
+      == model.ways_to(:carriers(carriers), plot, regrowings) * result.total.value()
+  }
+
   var chances = sow(plot)
-  for _ in 0..regrowings { chances = chances.regrown() }
+  spec var repeats = orders(plot)
+  for done in 0..regrowings {
+    invariant chances.plot == plot and chances.total.value() * repeats == model.all_ways(plot, done)
+    invariant every question: Question {
+      if question.regrowings >= 0 {
+        chances.future(question) * repeats
+          == question.later(model.drawn(plot, done)).ways(plot, :stored)
+      }
+    }
+
+    chances = chances.regrown()
+    spec repeats *= if model.drawn(plot, 1) == 0 { 1 } else { orders(plot) }
+    prove model.drawn(plot, 1) == 0
+      or model.all_ways(plot, done + 1) == model.all_ways(plot, done) * model.harvests(plot)
+  }
+
   chances
 }
 
@@ -150,7 +231,10 @@ pub spec fn carriers_in(counts: [Nat]) -> Int {
 }
 
 fn add_ways(edit counts: [Nat], carriers: Size, ways: Nat) {
-  claim counts[0].value() == (old counts)[0].value() + if carriers == 0 { ways.value() } else { 0 }
+  claim every at in 0..counts.size {
+    counts[at].value() == (old counts)[at].value() + if carriers == at { ways.value() } else { 0 }
+  }
+
   claim ways_in(counts) == ways_in(old counts) + ways.value()
   claim carriers_in(counts) == carriers_in(old counts) + carriers * ways.value()
 
@@ -161,6 +245,7 @@ fn add_ways(edit counts: [Nat], carriers: Size, ways: Nat) {
 pub fn Chances.gene_counts(self) -> List<Nat> {
   claim result.size == @plot.genes() + 1
   claim result[0].value() == @lost()
+  claim every carriers, ways in result { ways.value() == @with_carriers(carriers) }
   claim ways_in(result) == @total.value()
   claim carriers_in(result) * @plot.frequency.whole
     == @plot.genes() * @plot.frequency.parts * @total.value()
@@ -170,6 +255,11 @@ pub fn Chances.gene_counts(self) -> List<Nat> {
     spec done = @tally.outcomes[..at]
 
     invariant counts[0].value() == added_up(done, :loss)
+    invariant every count, ways in counts {
+      ways.value()
+        == added_up(done, :future(@plot, Question { event: :carriers(count), regrowings: 0 }))
+    }
+
     invariant ways_in(counts) == added_up(done, :chance)
     invariant 2 * carriers_in(counts) == added_up(done, :frequency)
 

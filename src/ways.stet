@@ -14,6 +14,13 @@ pub spec fn choose(count: Int, picked: Int) -> Int {
   if count == 0 { 1 } else { choose(count - 1, picked - 1) + choose(count - 1, picked) }
 }
 
+// The number of orders that `count` things can be in.
+pub spec fn factorial(count: Int) -> Int {
+  claim result > 0
+
+  if count <= 0 { 1 } else { count * factorial(count - 1) }
+}
+
 // The number of ways in which `draws` draws give `carriers` carriers, if each draw has `hits` ways
 // to give one and `misses` ways not to.
 pub spec fn binomial(draws: Int, carriers: Int, hits: Int, misses: Int) -> Int {

@@ -12,6 +12,18 @@ pub proof fn next_choice(count: Int, picked: Int) {
   }
 }
 
+// To order things, pick those that come first, and then order those and the rest.
+pub proof fn orders_by_choice(count: Int, picked: Int) {
+  require 0 <= picked <= count
+  decreases picked
+  claim choose(count, picked) * (factorial(picked) * factorial(count - picked)) == factorial(count)
+
+  if picked > 0 {
+    orders_by_choice(count, picked - 1)
+    next_choice(count, picked - 1)
+  }
+}
+
 // The last draw either gives a carrier or doesn't.
 proof fn last_draw(draws: Int, carriers: Int, hits: Int, misses: Int) {
   require draws > 0
