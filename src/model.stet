@@ -8,6 +8,8 @@ import ./draws { Draw }
 import ./plot { Plot }
 import ./ways { factorial }
 
+part proofs/model
+
 // What may be true of the genes in the last planting.
 pub spec type Event = carriers(Int) | kept
 

@@ -70,6 +70,29 @@ pub proof fn ways_add_up(draw: Draw) {
   }
 }
 
+// The numbers below `end`, added up over the ways to give them.
+pub spec fn Draw.numbers_below(self, end: Int) -> Int {
+  if end <= 0 { 0 } else { @numbers_below(end - 1) + (end - 1) * @ways(end - 1) }
+}
+
+proof fn same_numbers_below(draw: Draw, end: Int) {
+  decreases end
+  claim if draw is :binomial(draws, parts, whole) {
+    draw.numbers_below(end) == ways.carriers_below(draws, end, parts, whole - parts)
+  }
+
+  if end > 0 { same_numbers_below(draw, end - 1) }
+}
+
+pub proof fn binomial_mean(draw: Draw) {
+  claim if draw is :binomial(draws, parts, whole) {
+    draw.numbers_below(draw.end()) * whole == draws * parts * draw.total()
+  }
+
+  same_numbers_below(draw, draw.end())
+  if draw is :binomial(draws, parts, whole) { ways.binomial_sums(draws, parts, whole - parts) }
+}
+
 proof fn next_binomial(draws: Int, n: Int, hits: Int, misses: Int) {
   require 0 <= n < draws
   claim ways.binomial(draws, n + 1, hits, misses) * ((n + 1) * misses)
