@@ -17,14 +17,15 @@ pub fn times(a: Units, b: Units) -> Units {
 }
 
 // The chances of `first`, `first + 1` and so on. Those too small to matter are left out.
-pub data Odds { first: Size, chances: List<Units> }
-
-// No chance is above the true one.
-pub spec fn Odds.is_below(self, draw: Draw) -> Bool {
-  draw.is_possible()
-    and @first + @chances.size <= draw.end()
-    and every at, chance in @chances { chance * draw.total() <= draw.ways(@first + at) * certain }
+pub type Odds {
+  pub readonly of: ProofOnly<Draw>,
+  pub readonly first: Size,
+  pub readonly chances: List<Units>,
 }
+  claim @of.is_possible() and @first + @chances.size <= @of.end()
+
+  // No chance is above the true one.
+  claim every at, chance in @chances { chance * @of.total() <= @of.ways(@first + at) * certain }
 
 // The chance of one number, relative to its neighbor's.
 data Ratio { above: i128, below: i128 }
@@ -143,7 +144,7 @@ fn most_weight(weights: [Int]) -> i128 {
 
 fn odds_of(draw: Draw) -> Odds {
   proved require draw.is_possible()
-  claim result.is_below(draw)
+  claim result.of == draw
 
   likeliest = likeliest_number(draw)
   higher = Side { draw, likeliest, is_higher: true }.slope()
@@ -165,19 +166,23 @@ fn odds_of(draw: Draw) -> Odds {
     normalized(weight, total, draw.ways(first + at), draw.ways(likeliest), draw.total())
   }
 
-  Odds { first, chances: weights.map(weight => Units(Int((i128(weight) << unit_bits) / total))) }
+  Odds {
+    of: proof_only(draw),
+    first,
+    chances: weights.map(weight => Units(Int((i128(weight) << unit_bits) / total))),
+  }
 }
 
 pub fn binomial(draws: Size, parts: Int, whole: Int) -> Odds {
   require 0 <= parts <= whole, whole > 0
-  claim result.is_below(:binomial(draws, parts, whole))
+  claim result.of == :binomial(draws, parts, whole)
 
   odds_of(:binomial(draws, parts, whole))
 }
 
 pub fn overlap(seeds: Size, eggs: Size, pollen: Size) -> Odds {
   require eggs <= seeds, pollen <= seeds
-  claim result.is_below(:overlap(seeds, eggs, pollen))
+  claim result.of == :overlap(seeds, eggs, pollen)
 
   odds_of(:overlap(seeds, eggs, pollen))
 }

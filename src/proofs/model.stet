@@ -108,8 +108,8 @@ spec fn Family.slope(self, plot: Plot) -> Int {
   if self is :plants(_) { 0 } else { 2 * plot.frequency.whole }
 }
 
-spec fn losing(regrowings: Int) -> Question { Question { event: :carriers(0), regrowings } }
-spec fn keeping(regrowings: Int) -> Question { Question { event: :kept, regrowings } }
+pub spec fn losing(regrowings: Int) -> Question { Question { event: :carriers(0), regrowings } }
+pub spec fn keeping(regrowings: Int) -> Question { Question { event: :kept, regrowings } }
 
 proof fn next_point(plot: Plot, point: Point, step: Step, number: Int) {
   require point.fits(plot), point.step(plot) == step
