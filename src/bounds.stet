@@ -111,19 +111,15 @@ fn spread_in_row(edit rows: List<Row>, at: Size, chance: Units, draw: Odds) {
 fn redraw(pool: Row, plot: Plot) -> Row {
   spec scale = power(plot.genes(), plot.genes())
   claim every question: Question {
-    if question.regrowings >= 0 {
-      weigh(result, :pools, plot, question) * scale <= weigh(pool, :pools, plot, question.later(1))
-    }
+    weigh(result, :pools, plot, question) * scale <= weigh(pool, :pools, plot, question.later(1))
   }
 
   genes = plot.genes()
   var next: Row = []
   for carriers, chance in pool {
     invariant every question: Question {
-      if question.regrowings >= 0 {
-        weigh(next, :pools, plot, question) * scale
-          <= weigh_below(pool, carriers, :pools, plot, question.later(1))
-      }
+      weigh(next, :pools, plot, question) * scale
+        <= weigh_below(pool, carriers, :pools, plot, question.later(1))
     }
 
     if chance > 0 {
@@ -163,19 +159,15 @@ fn pollinate(edit gametes: List<Row>, eggs: Row, pollen: Odds) {
 fn lay_eggs(row: Row, genes: Size, plot: Plot) -> Row {
   spec scale = power(2, plot.plants)
   claim every question: Question {
-    if question.regrowings >= 0 {
-      weigh(result, :eggs(genes), plot, question) * scale
-        <= weigh(row, :plants(genes), plot, question.later(1))
-    }
+    weigh(result, :eggs(genes), plot, question) * scale
+      <= weigh(row, :plants(genes), plot, question.later(1))
   }
 
   var eggs: Row = []
   for two, chance in row {
     invariant every question: Question {
-      if question.regrowings >= 0 {
-        weigh(eggs, :eggs(genes), plot, question) * scale
-          <= weigh_below(row, two, :plants(genes), plot, question.later(1))
-      }
+      weigh(eggs, :eggs(genes), plot, question) * scale
+        <= weigh_below(row, two, :plants(genes), plot, question.later(1))
     }
 
     if chance > 0 {
@@ -184,11 +176,9 @@ fn lay_eggs(row: Row, genes: Size, plot: Plot) -> Row {
       spec before = eggs
       spread(edit eggs, chance, odds.binomial(one, 1, 2), two)
       prove every question: Question {
-        if question.regrowings >= 0 {
-          (weigh(eggs, :eggs(genes), plot, question) - weigh(before, :eggs(genes), plot, question))
-              * scale
-            <= chance * question.later(1).ways(plot, :plants(two, one))
-        }
+        (weigh(eggs, :eggs(genes), plot, question) - weigh(before, :eggs(genes), plot, question))
+            * scale
+          <= chance * question.later(1).ways(plot, :plants(two, one))
       } by {
         one_point(
           weigh(eggs, :eggs(genes), plot, question) - weigh(before, :eggs(genes), plot, question),
@@ -207,19 +197,15 @@ fn lay_eggs(row: Row, genes: Size, plot: Plot) -> Row {
 fn make_gametes(by_genes: [Row], plot: Plot) -> List<Row> {
   spec scale = power(2 * plot.plants, plot.plants) * power(2, plot.plants)
   claim every question: Question {
-    if question.regrowings >= 0 {
-      weigh_rows(result, :gametes, plot, question) * scale
-        <= weigh_rows(by_genes, :plants, plot, question.later(1))
-    }
+    weigh_rows(result, :gametes, plot, question) * scale
+      <= weigh_rows(by_genes, :plants, plot, question.later(1))
   }
 
   var gametes = List<Row>()
   for genes, row in by_genes {
     invariant every question: Question {
-      if question.regrowings >= 0 {
-        weigh_rows(gametes, :gametes, plot, question) * scale
-          <= weigh_rows_below(by_genes, genes, :plants, plot, question.later(1))
-      }
+      weigh_rows(gametes, :gametes, plot, question) * scale
+        <= weigh_rows_below(by_genes, genes, :plants, plot, question.later(1))
     }
 
     eggs = lay_eggs(row, genes, plot)
@@ -241,40 +227,32 @@ fn make_gametes(by_genes: [Row], plot: Plot) -> List<Row> {
 fn pair_up(gametes: [Row], plot: Plot) -> List<Row> {
   spec scale = factorial(plot.plants)
   claim every question: Question {
-    if question.regrowings >= 0 {
-      weigh_rows(result, :plants, plot, question) * scale
-        <= weigh_rows(gametes, :gametes, plot, question)
-    }
+    weigh_rows(result, :plants, plot, question) * scale
+      <= weigh_rows(gametes, :gametes, plot, question)
   }
 
   var by_genes = List<Row>()
   for eggs, row in gametes {
     invariant every question: Question {
-      if question.regrowings >= 0 {
-        weigh_rows(by_genes, :plants, plot, question) * scale
-          <= weigh_rows_below(gametes, eggs, :gametes, plot, question)
-      }
+      weigh_rows(by_genes, :plants, plot, question) * scale
+        <= weigh_rows_below(gametes, eggs, :gametes, plot, question)
     }
 
     for pollen, chance in row {
       invariant every question: Question {
-        if question.regrowings >= 0 {
-          weigh_rows(by_genes, :plants, plot, question) * scale
-            <= weigh_rows_below(gametes, eggs, :gametes, plot, question)
-              + weigh_below(row, pollen, :gametes(eggs), plot, question)
-        }
+        weigh_rows(by_genes, :plants, plot, question) * scale
+          <= weigh_rows_below(gametes, eggs, :gametes, plot, question)
+            + weigh_below(row, pollen, :gametes(eggs), plot, question)
       }
 
       if chance > 0 {
         spec before = by_genes
         spread_in_row(edit by_genes, eggs + pollen, chance, odds.overlap(plot.plants, eggs, pollen))
         prove every question: Question {
-          if question.regrowings >= 0 {
-            (
-              weigh_rows(by_genes, :plants, plot, question)
-                - weigh_rows(before, :plants, plot, question)
-            ) * scale <= chance * question.ways(plot, :gametes(eggs, pollen))
-          }
+          (
+            weigh_rows(by_genes, :plants, plot, question)
+              - weigh_rows(before, :plants, plot, question)
+          ) * scale <= chance * question.ways(plot, :gametes(eggs, pollen))
         } by {
           one_point(
             weigh_rows(by_genes, :plants, plot, question)
@@ -317,10 +295,8 @@ fn sow(plot: Plot) -> Seeds {
   pollinate(edit gametes, eggs, pollen)
   by_genes = pair_up(gametes, plot)
   prove every question: Question {
-    if question.regrowings >= 0 {
-      weigh_rows(by_genes, :plants, plot, question) * model.sowings(plot)
-        <= certain * question.ways(plot, :stored)
-    }
+    weigh_rows(by_genes, :plants, plot, question) * model.sowings(plot)
+      <= certain * question.ways(plot, :stored)
   } by {
     first_pairs(eggs, gametes, by_genes, plot, question)
   }
@@ -335,10 +311,8 @@ fn Seeds.regrown(take self, plot: Plot) -> Seeds {
     result == old self
   } else {
     every question: Question {
-      if question.regrowings >= 0 {
-        result.weigh(plot, question) * model.harvests(plot)
-          <= (old self).weigh(plot, question.later(1))
-      }
+      result.weigh(plot, question) * model.harvests(plot)
+        <= (old self).weigh(plot, question.later(1))
     }
   }
 

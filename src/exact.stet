@@ -48,10 +48,8 @@ fn Tally.step(self, plot: Plot, stage: Stage) -> Tally {
   claim result.added_up(:frequency) == scale * @added_up(:frequency)
   claim result.added_up(:loss) >= scale * @added_up(:loss)
   claim every question: Question {
-    if question.regrowings >= 0 {
-      result.added_up(:future(plot, question)) * stage.orders(plot)
-        == @added_up(:future(plot, question.later(stage.regrowings())))
-    }
+    result.added_up(:future(plot, question)) * stage.orders(plot)
+      == @added_up(:future(plot, question.later(stage.regrowings())))
   }
 
   var next = Tally {}
@@ -60,10 +58,8 @@ fn Tally.step(self, plot: Plot, stage: Stage) -> Tally {
     invariant next.added_up(:frequency) == scale * added_up(@outcomes[..at], :frequency)
     invariant next.added_up(:loss) >= scale * added_up(@outcomes[..at], :loss)
     invariant every question: Question {
-      if question.regrowings >= 0 {
-        next.added_up(:future(plot, question)) * stage.orders(plot)
-          == added_up(@outcomes[..at], :future(plot, question.later(stage.regrowings())))
-      }
+      next.added_up(:future(plot, question)) * stage.orders(plot)
+        == added_up(@outcomes[..at], :future(plot, question.later(stage.regrowings())))
     }
 
     next.add_all(outcome.ways, stage.outcomes(plot, outcome.state))
@@ -103,9 +99,7 @@ fn Chances.through(self, stage: Stage) -> Chances {
   claim result.plot == @plot and result.total.value() == @total.value() * stage.scale(@plot)
   claim result.lost() * @total.value() >= @lost() * result.total.value()
   claim every question: Question {
-    if question.regrowings >= 0 {
-      result.future(question) * stage.orders(@plot) == @future(question.later(stage.regrowings()))
-    }
+    result.future(question) * stage.orders(@plot) == @future(question.later(stage.regrowings()))
   }
 
   Chances {
@@ -152,9 +146,7 @@ fn draw_gametes(plot: Plot) -> Tally {
 pub fn sow(plot: Plot) -> Chances {
   claim result.plot == plot and result.total.value() * orders(plot) == model.sowings(plot)
   claim every question: Question {
-    if question.regrowings >= 0 {
-      result.future(question) * orders(plot) == question.ways(plot, :stored)
-    }
+    result.future(question) * orders(plot) == question.ways(plot, :stored)
   }
 
   Frequency { parts, whole } = plot.frequency
@@ -182,9 +174,7 @@ pub fn Chances.regrown(self) -> Chances {
   } else {
     result.total.value() * orders(@plot) == @total.value() * model.harvests(@plot)
       and every question: Question {
-        if question.regrowings >= 0 {
-          result.future(question) * orders(@plot) == @future(question.later(1))
-        }
+        result.future(question) * orders(@plot) == @future(question.later(1))
       }
   }
 
@@ -209,10 +199,8 @@ pub fn after(plot: Plot, regrowings: Size) -> Chances {
   for done in 0..regrowings {
     invariant chances.plot == plot and chances.total.value() * repeats == model.all_ways(plot, done)
     invariant every question: Question {
-      if question.regrowings >= 0 {
-        chances.future(question) * repeats
-          == question.later(model.drawn(plot, done)).ways(plot, :stored)
-      }
+      chances.future(question) * repeats
+        == question.later(model.drawn(plot, done)).ways(plot, :stored)
     }
 
     chances = chances.regrown()

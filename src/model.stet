@@ -21,10 +21,10 @@ pub spec fn Event.holds(self, carriers: Int) -> Bool {
 }
 
 // An event, and the regrowings that are still to be started before it.
-pub spec data Question { event: Event, regrowings: Int }
+pub spec data Question { event: Event, regrowings: Int } where regrowings >= 0
 
 pub spec fn Question.later(self, regrowings: Int) -> Question {
-  Question { event: @event, regrowings: @regrowings + regrowings }
+  Question { event: @event, regrowings: max(@regrowings + regrowings, 0) }
 }
 
 // Each number counts those that carry the variant.
@@ -131,9 +131,9 @@ spec fn Point.steps_to_seeds(self) -> Int {
 
 // The ways in which the point leads to the event.
 pub spec fn Question.ways(self, plot: Plot, point: Point) -> Int {
-  decreases (max(@regrowings, 0), point.steps_to_seeds(), 0)
+  decreases (@regrowings, point.steps_to_seeds(), 0)
 
-  if @regrowings <= 0 and point.carriers() is some(carriers) {
+  if @regrowings == 0 and point.carriers() is some(carriers) {
     return if @event.holds(carriers) { 1 } else { 0 }
   }
 
@@ -150,7 +150,7 @@ pub spec fn Question.ways_below(
   offset: Int,
   end: Int,
 ) -> Int {
-  decreases (max(@regrowings, 0), next.point(0).steps_to_seeds(), max(end, 0) + 1)
+  decreases (@regrowings, next.point(0).steps_to_seeds(), max(end, 0) + 1)
 
   if end <= 0 { return 0 }
   @ways_below(plot, draw, next, offset, end - 1)
@@ -180,7 +180,7 @@ pub spec fn harvests(plot: Plot) -> Int {
 
 // The regrowings that involve a draw. A pure line's one seed is just like its parent.
 pub spec fn drawn(plot: Plot, regrowings: Int) -> Int {
-  if plot.harvest is :one_seed and plot.pollination is :selfing { 0 } else { regrowings }
+  if plot.harvest is :one_seed and plot.pollination is :selfing { 0 } else { max(regrowings, 0) }
 }
 
 // The exact chance of an event after some regrowings is `ways_to` out of `all_ways`.

@@ -241,10 +241,8 @@ pub fn Stage.outcomes(self, plot: Plot, state: State) -> List<Outcome> {
 
   // The stage takes the model's step.
   claim every question: Question {
-    if question.regrowings >= 0 {
-      added_up(result, :future(plot, question)) * @orders(plot)
-        == worth(:future(plot, question.later(@regrowings())), state)
-    }
+    added_up(result, :future(plot, question)) * @orders(plot)
+      == worth(:future(plot, question.later(@regrowings())), state)
   }
 
   if state is :gametes(_, _, pollen) and pollen <= plot.plants {

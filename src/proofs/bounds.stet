@@ -130,7 +130,6 @@ proof fn one_share(
 proof fn one_point(gain: Int, chance: Int, point: Point, plot: Plot, question: Question) {
   spec asked = if point.carriers() is none { question } else { question.later(1) }
 
-  require question.regrowings >= 0
   require point.step(plot) is some(step)
     and gain * step.draw.total()
       <= chance * question.ways_below(plot, step.draw, step.next, step.offset, step.draw.end())
@@ -175,10 +174,8 @@ proof fn final_rows(rows: [Row], sums: [Units], end: Int, plot: Plot) {
 // No event is likelier from these seeds than the model says that it is, this many regrowings in.
 spec fn Seeds.are_below(self, plot: Plot, done: Int) -> Bool {
   (self is :plants(_)) == model.has_pairs(plot) and every question: Question {
-    if question.regrowings >= 0 {
-      @weigh(plot, question) * model.all_ways(plot, done)
-        <= certain * question.later(model.drawn(plot, done)).ways(plot, :stored)
-    }
+    @weigh(plot, question) * model.all_ways(plot, done)
+      <= certain * question.later(model.drawn(plot, done)).ways(plot, :stored)
   }
 }
 
@@ -217,9 +214,7 @@ proof fn still_below(before: Seeds, seeds: Seeds, plot: Plot, done: Size) {
     seeds == before
   } else {
     every question: Question {
-      if question.regrowings >= 0 {
-        seeds.weigh(plot, question) * model.harvests(plot) <= before.weigh(plot, question.later(1))
-      }
+      seeds.weigh(plot, question) * model.harvests(plot) <= before.weigh(plot, question.later(1))
     }
   }
 
@@ -228,10 +223,8 @@ proof fn still_below(before: Seeds, seeds: Seeds, plot: Plot, done: Size) {
   if model.drawn(plot, 1) != 0 {
     prove model.all_ways(plot, done + 1) == model.all_ways(plot, done) * model.harvests(plot)
     prove every question: Question {
-      if question.regrowings >= 0 {
-        seeds.weigh(plot, question) * model.all_ways(plot, done + 1)
-          <= before.weigh(plot, question.later(1)) * model.all_ways(plot, done)
-      }
+      seeds.weigh(plot, question) * model.all_ways(plot, done + 1)
+        <= before.weigh(plot, question.later(1)) * model.all_ways(plot, done)
     }
   }
 }

@@ -2,7 +2,7 @@
 part of model
 
 pub proof fn never_negative(question: Question, plot: Plot, point: Point) {
-  decreases (max(question.regrowings, 0), point.steps_to_seeds(), 0)
+  decreases (question.regrowings, point.steps_to_seeds(), 0)
   claim question.ways(plot, point) >= 0
 
   if (question.regrowings > 0 or point.carriers() is none) and point.step(plot) is some(step) {
@@ -20,7 +20,7 @@ pub proof fn more_numbers(
   to: Int,
 ) {
   require draw.is_possible(), 0 <= from <= to
-  decreases (max(question.regrowings, 0), next.point(0).steps_to_seeds(), to + 1)
+  decreases (question.regrowings, next.point(0).steps_to_seeds(), to + 1)
   claim 0
     <= question.ways_below(plot, draw, next, offset, from)
     <= question.ways_below(plot, draw, next, offset, to)
@@ -108,8 +108,13 @@ spec fn Family.slope(self, plot: Plot) -> Int {
   if self is :plants(_) { 0 } else { 2 * plot.frequency.whole }
 }
 
-pub spec fn losing(regrowings: Int) -> Question { Question { event: :carriers(0), regrowings } }
-pub spec fn keeping(regrowings: Int) -> Question { Question { event: :kept, regrowings } }
+pub spec fn losing(regrowings: Int) -> Question {
+  Question { event: :carriers(0), regrowings: max(regrowings, 0) }
+}
+
+pub spec fn keeping(regrowings: Int) -> Question {
+  Question { event: :kept, regrowings: max(regrowings, 0) }
+}
 
 proof fn next_point(plot: Plot, point: Point, step: Step, number: Int) {
   require point.fits(plot), point.step(plot) == step
