@@ -31,6 +31,11 @@ test "a large plot whose bounds straddle a millionth gets the higher risk" {
   expect settle(at_5_percent(:crossing, :one_seed, 1_000_000), 5, loss) == 500_001
 }
 
+test "bounds that are further apart than that leave it to exact fractions" {
+  plot = at_5_percent(:selfing, :pooled, 101)
+  expect settle(plot, 1, Bounds { low: 0, high: odds.certain }) == ancestors.risk_of(plot, 1)
+}
+
 test "a tiny chance isn't shown as none" {
   expect after(at_5_percent(:selfing, each(Harvest.all), 100_000), 0) == 1
 }
