@@ -28,6 +28,11 @@ pub type Plan {
   // The plan never exceeds the field, since what's spare can't be negative.
   claim planted(@allotments) + @spare.units == @field.units
 
+  // Each risk is the exact chance of loss for the plants that are given, rounded up.
+  claim every allotment in @allotments {
+    @scheme.is_risk(allotment.collection, allotment.plants, allotment.risk)
+  }
+
 fn Plan.empty(collections: [Collection], field: Space, scheme: Scheme) -> Plan {
   allotments = collections.map(collection => {
     Allotment { collection, plants: 0, risk: scheme.risk(collection, 0) }
@@ -193,6 +198,22 @@ pub fn Plan.misses(self) -> List<Allotment> {
   }
 
   claim every allotment in result { @allotments.has(allotment) }
+
+  // None is left out whose exact chance of loss is above its target.
+  claim every allotment in @allotments {
+    if @scheme.exceeds(allotment.collection, allotment.plants, allotment.collection.target.chance) {
+      result.has(allotment)
+    }
+  }
+
+  // No other is named, unless its plot is large and it's within a millionth of its target.
+  claim every allotment in result {
+    @scheme.exceeds(
+      allotment.collection,
+      allotment.plants,
+      allotment.collection.target.chance - @scheme.leeway(allotment.collection, allotment.plants),
+    )
+  }
 
   @allotments.filter(each => each.misses_target()).sorted_by(each => -each.risk)
 }

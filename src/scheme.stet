@@ -1,7 +1,7 @@
 // The risk that a collection runs with a given number of plants.
 import ./collection { Collection }
 import ./percent { Millionths }
-import ./plot { Harvest, Plants, Plot }
+import ./plot { Harvest, Plants, Plot, max_plants }
 import ./risk
 
 // How every collection is regrown.
@@ -12,7 +12,37 @@ pub fn Scheme.plot(self, collection: Collection, plants: Plants) -> Plot {
   Plot { frequency, pollination, harvest: @harvest, plants }
 }
 
+// For claims, the plot that these plants make, if any.
+spec fn Scheme.planted(self, collection: Collection, plants: Int) -> Plot? {
+  if not (1 <= plants <= max_plants) { return none }
+  Plot {
+    frequency: collection.frequency,
+    pollination: collection.pollination,
+    harvest: @harvest,
+    plants,
+  }
+}
+
+// With these plants, the exact chance of loss is above this many millionths.
+pub spec fn Scheme.exceeds(self, collection: Collection, plants: Int, millionths: Int) -> Bool {
+  plot = @planted(collection, plants) else return percent.million > millionths
+  risk.exceeds(plot, @regrowings, millionths)
+}
+
+pub spec fn Scheme.leeway(self, collection: Collection, plants: Int) -> Int {
+  if @planted(collection, plants) is some(plot) { risk.leeway(plot, @regrowings) } else { 0 }
+}
+
+// `chance` is the exact chance of loss, rounded up, and is otherwise too high by at most the
+// leeway.
+pub spec fn Scheme.is_risk(self, collection: Collection, plants: Int, chance: Int) -> Bool {
+  not @exceeds(collection, plants, chance)
+    and @exceeds(collection, plants, chance - 1 - @leeway(collection, plants))
+}
+
 // A collection that isn't regrown loses its variant when its stored seed dies.
 pub fn Scheme.risk(self, collection: Collection, plants: Size) -> Millionths {
+  claim @is_risk(collection, plants, result)
+
   if plants == 0 { percent.million } else { risk.after(@plot(collection, plants), @regrowings) }
 }
