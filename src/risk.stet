@@ -71,6 +71,10 @@ pub fn after(plot: Plot, regrowings: Size) -> Millionths {
   settle(plot, regrowings, bounds.losses(plot, regrowings)[regrowings])
 }
 
+// This is never none when it runs. To a proof it is if `after` never returns, which lets a claim
+// speak of risks that nothing has worked out.
+pub fn known(plot: Plot, regrowings: Size) -> Millionths? { after(plot, regrowings) }
+
 // Returns the risk at the first sowing, and after each regrowing.
 pub fn history(plot: Plot, regrowings: Size) -> List<Millionths> {
   claim result.size == regrowings + 1

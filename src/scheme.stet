@@ -43,6 +43,30 @@ pub spec fn Scheme.is_risk(self, collection: Collection, plants: Int, chance: In
 // A collection that isn't regrown loses its variant when its stored seed dies.
 pub fn Scheme.risk(self, collection: Collection, plants: Size) -> Millionths {
   claim @is_risk(collection, plants, result)
+  claim @known_risk(collection, plants) == result
 
   if plants == 0 { percent.million } else { risk.after(@plot(collection, plants), @regrowings) }
+}
+
+pub spec fn Scheme.known_risk(self, collection: Collection, plants: Size) -> Millionths? {
+  if plants == 0 { return percent.million }
+  risk.known(try @planted(collection, plants), @regrowings)
+}
+
+pub spec fn Scheme.meets(self, collection: Collection, plants: Size, level: Int) -> Bool {
+  @known_risk(collection, plants) is some(chance) and chance <= level
+}
+
+pub spec fn Scheme.misses(self, collection: Collection, plants: Size, level: Int) -> Bool {
+  @known_risk(collection, plants) is some(chance) and chance > level
+}
+
+// More plants never raise the risk, up to this many. It's tested, and the claims that need it say
+// so.
+pub spec fn Scheme.never_rises(self, collection: Collection, most_plants: Int) -> Bool {
+  every fewer: Size, more: Size {
+    if fewer <= more <= most_plants and @known_risk(collection, fewer) is some(chance) {
+      not @misses(collection, more, chance)
+    }
+  }
 }
