@@ -6,6 +6,8 @@ import ./percent { Millionths }
 import ./plot { max_plants }
 import ./scheme { Scheme }
 
+part proofs/plan
+
 pub data Allotment { collection: Collection, plants: Size, risk: Millionths }
 
 pub fn Allotment.misses_target(self) -> Bool { @risk > @collection.target.chance }
@@ -31,7 +33,33 @@ pub type Plan {
   // Each risk is the exact chance of loss for the plants that are given, rounded up.
   claim every allotment in @allotments {
     @scheme.is_risk(allotment.collection, allotment.plants, allotment.risk)
+      and @scheme.known_risk(allotment.collection, allotment.plants) == allotment.risk
   }
+
+// Any sharing of a field in which no collection that misses its target has a risk above `worst`.
+pub spec data Rival { allotments: List<Allotment>, worst: Int }
+
+pub spec fn Rival.level(self, collection: Collection) -> Int {
+  max(@worst, collection.target.chance)
+}
+
+// The plants that a collection could have if the field were all its own.
+pub spec fn capacity(field: Space, collection: Collection) -> Int {
+  field.units / collection.plant_space.units
+}
+
+// The rival shares the same field among the same collections. It only counts if more plants never
+// raise their risks, as far as a search may look.
+pub spec fn Plan.has_rival(self, rival: Rival) -> Bool {
+  planted(rival.allotments) <= @field.units
+    and rival.allotments.size == @allotments.size
+    and every at, allotment in rival.allotments {
+      allotment.collection == @allotments[at].collection
+        and allotment.plants <= max_plants
+        and @scheme.meets(allotment.collection, allotment.plants, rival.level(allotment.collection))
+        and @scheme.never_rises(allotment.collection, 2 * capacity(@field, allotment.collection))
+    }
+}
 
 fn Plan.empty(collections: [Collection], field: Space, scheme: Scheme) -> Plan {
   allotments = collections.map(collection => {
@@ -41,9 +69,15 @@ fn Plan.empty(collections: [Collection], field: Space, scheme: Scheme) -> Plan {
   Plan { field, scheme, allotments, spare: field }
 }
 
+spec fn Plan.is_most_vulnerable(self, at: Int) -> Bool {
+  0 <= at < @allotments.size and @allotments[at].can_grow(@spare) and every other in @allotments {
+    not other.can_grow(@spare) or other.risk <= @allotments[at].risk
+  }
+}
+
 // A tie goes to the collection with the fewest plants, and then to the first in the list.
 fn Plan.most_vulnerable(self) -> Size? {
-  claim if result is some(at) { at < @allotments.size and @allotments[at].can_grow(@spare) }
+  claim if result is some(at) { @is_most_vulnerable(at) }
   claim if result is none {
     every allotment in @allotments { not allotment.can_grow(@spare) }
   }
@@ -75,16 +109,6 @@ fn Allotment.goal(self, level: Int, spare: Space) -> Goal {
   }
 }
 
-// More plants for the allotment at a position, and the ten-thousandths of space that they take.
-data Growth { at: Size, extra: Size, units: Int }
-
-spec fn Plan.has_room_for(self, growths: [Growth]) -> Bool {
-  growths.sum(growth => growth.units) <= @spare.units and every growth in growths {
-    growth.at < @allotments.size
-      and growth.units == growth.extra * @allotments[growth.at].collection.plant_space.units >= 0
-  }
-}
-
 // A point in the order in which plants are given out. It's reached when no collection's risk is
 // above `level`, and those at that level have `plants` plants. The second part matters for a very
 // rare variant, whose risk can round to the same level for billions of plants.
@@ -101,48 +125,76 @@ fn Mark.numbered(number: Int) -> Mark {
 
 // Returns each collection's plants at the mark, or none if one of them alone has no room.
 fn Plan.plants_at(self, mark: Mark, edit finder: Finder) -> List<Size>? {
-  to_reach = finder.fewest_plants(@allotments.map(each => each.goal(mark.level, @spare)))
-  to_pass = finder.fewest_plants(@allotments.map(each => each.goal(mark.level - 1, @spare)))
-  var plants = List<Size>()
-  for at, reached in to_reach {
-    tied = if to_pass[at] is some(passed) { min(passed, mark.plants) } else { mark.plants }
-    plants.push(max(try reached, tied))
+  proved require finder.scheme == @scheme
+  claim finder.scheme == @scheme
+  claim if result is some(wanted) {
+    wanted.size == @allotments.size
+      and (every at, plants in wanted { plants >= @allotments[at].plants })
+      and (not @can_afford(@plants()) or @can_afford(wanted))
   }
 
-  plants
+  to_reach = finder.fewest_plants(@allotments.map(each => each.goal(mark.level, @spare)))
+  to_pass = finder.fewest_plants(@allotments.map(each => each.goal(mark.level - 1, @spare)))
+  var wanted = List<Size>()
+  for at, reached in to_reach {
+    invariant wanted.size == at
+    invariant every done, plants in wanted {
+      @is_at_mark(done, mark, to_reach[done], to_pass[done], plants)
+    }
+
+    tied = if to_pass[at] is some(passed) { min(passed, mark.plants) } else { mark.plants }
+    wanted.push(max(max(try reached, tied), @allotments[at].plants))
+  }
+
+  prove every rival: Rival {
+    if @has_rival(rival) and @can_afford(@plants()) {
+      rival.leads(wanted) or rival.is_matched(wanted, @field, @scheme)
+    }
+  } by {
+    marks_are_affordable(self, rival, mark, to_reach, to_pass, wanted)
+  }
+
+  wanted
 }
 
-// Returns what would bring the plan to the mark, or none if that doesn't fit.
-fn Plan.growth_to(self, mark: Mark, edit finder: Finder) -> List<Growth>? {
-  claim if result is some(growths) { @has_room_for(growths) }
+// Returns each collection's plants at the mark, or none if they don't all fit.
+fn Plan.growth_to(self, mark: Mark, edit finder: Finder) -> List<Size>? {
+  proved require finder.scheme == @scheme
+  claim finder.scheme == @scheme
+  claim if result is some(wanted) { @may_leap_to(wanted) }
 
-  var growths = List<Growth>(), spare = @spare.units
-  for at, plants in try @plants_at(mark, edit finder) {
-    invariant @has_room_for(growths) and spare == @spare.units - growths.sum(each => each.units)
+  wanted = try @plants_at(mark, edit finder)
+  var spare = @spare.units
+  for at, plants in wanted {
+    invariant spare >= 0
+    invariant spare - extra_space(@allotments, wanted, at)
+      == @spare.units - extra_space(@allotments, wanted, 0)
 
     extra = plants - @allotments[at].plants
-    if extra <= 0 { continue }
     plant_units = @allotments[at].collection.plant_space.units
     if extra > spare / plant_units { return none }
     spare -= extra * plant_units
-    growths.push(Growth { at, extra, units: extra * plant_units })
   }
 
-  growths
+  wanted
 }
 
 // Finds the furthest mark that fits. Adding a plant at a time would pass through the same plan, but
 // would work out the risk for every number of plants on the way.
-fn Plan.longest_leap(self, edit finder: Finder) -> List<Growth> {
-  claim @has_room_for(result)
+fn Plan.longest_leap(self, edit finder: Finder) -> List<Size> {
+  proved require finder.scheme == @scheme
+  claim finder.scheme == @scheme and @may_leap_to(result)
 
   if @growth_to(Mark.numbered(last_mark), edit finder) is some(to_targets) { return to_targets }
 
-  var best = List<Growth>(), fits = 0, too_far = last_mark
+  var best = @allotments.map(each => each.plants), fits = 0, too_far = last_mark
+  proof no_extra_space(@allotments, best, 0)
   while too_far - fits > 1 {
+    invariant finder.scheme == @scheme and @may_leap_to(best)
+
     middle = (fits + too_far) / 2
-    if @growth_to(Mark.numbered(middle), edit finder) is some(growths) {
-      best = growths
+    if @growth_to(Mark.numbered(middle), edit finder) is some(wanted) {
+      best = wanted
       fits = middle
     } else {
       too_far = middle
@@ -153,12 +205,38 @@ fn Plan.longest_leap(self, edit finder: Finder) -> List<Growth> {
 }
 
 fn Plan.leap(edit self, edit finder: Finder) {
-  growths = @longest_leap(edit finder)
-  for done, growth in growths {
-    invariant @has_room_for(growths[done..])
+  proved require finder.scheme == @scheme, @can_afford(@plants())
+  claim finder.scheme == @scheme and @continues(old self) and @can_afford(@plants())
 
-    @add_plants(growth.at, growth.extra)
+  wanted = @longest_leap(edit finder)
+  for at, plants in wanted {
+    invariant @continues(old self) and extra_space(old @allotments, wanted, at) <= @spare.units
+    invariant every other, allotment in @allotments {
+      allotment.plants == if other < at { wanted[other] } else { (old @allotments)[other].plants }
+    }
+
+    extra = plants - @allotments[at].plants
+    if extra > 0 { @add_plants(at, extra) }
   }
+
+  prove @plants() == wanted
+  proof same_rivals(old self, self)
+}
+
+fn Plan.add_one_plant(edit self, at: Size) {
+  proved require @is_most_vulnerable(at), @can_afford(@plants())
+  claim @continues(old self) and @can_afford(@plants())
+
+  @add_plants(at, 1)
+  prove every rival: Rival {
+    if (old self).has_rival(rival) {
+      rival.leads(@plants()) or rival.is_matched(@plants(), @field, @scheme)
+    }
+  } by {
+    one_more_plant(old self, rival, at, @plants())
+  }
+
+  proof same_rivals(old self, self)
 }
 
 pub fn share(collections: [Collection], field: Space, scheme: Scheme) -> Plan {
@@ -178,15 +256,37 @@ pub fn share(collections: [Collection], field: Space, scheme: Scheme) -> Plan {
       or allotment.plants >= max_plants
   }
 
+  // No other sharing leaves the worst-off collection that misses its target safer.
+  claim every rival: Rival {
+    if result.has_rival(rival) {
+      every allotment in result.allotments { allotment.risk <= rival.level(allotment.collection) }
+    }
+  }
+
   var plan = Plan.empty(collections, field, scheme), finder = Finder(scheme)
+  spec empty = plan
   loop {
+    invariant finder.scheme == scheme and plan.continues(empty) and plan.can_afford(plan.plants())
+
     plan.leap(edit finder)
 
     // Single plants settle the last ties. If they go on for long, a collection with large plants
     // has run out of room, and the others can leap again.
     for _ in 0..=collections.size {
+      invariant plan.continues(empty) and plan.can_afford(plan.plants())
+
+      prove every rival: Rival {
+        if plan.has_rival(rival) {
+          every allotment in plan.allotments {
+            allotment.risk <= rival.level(allotment.collection) or allotment.can_grow(plan.spare)
+          }
+        }
+      } by {
+        matched_or_can_grow(plan, rival)
+      }
+
       at = plan.most_vulnerable() else return plan
-      plan.add_plants(at, 1)
+      plan.add_one_plant(at)
     }
   }
 }
