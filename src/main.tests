@@ -1,5 +1,7 @@
 // These tests run the real main on a simulated machine.
-import server/scenarios { CommandResult, run_command, start_command }
+import server/scenarios { CommandResult, run_command, start_command, write_file }
+import ./ancestors
+import ./percent
 
 const list = """
   name,frequency,pollination,target,plant_space
@@ -120,6 +122,50 @@ test "a chance that's exactly at the target meets it, however many regrowings" w
   with_tool(() => {
     outcome = run_command("plan list.csv --space 1 --target 100% --regrowings {regrowings}")
     expect outcome.exit_code == 0 and outcome.stdout.contains("25.0000%     25%")
+  })
+}
+
+// The words on each line that starts with `first`.
+fn rows_of(report: Str, first: Str) -> List<List<Text>> {
+  report.lines().map(line => line.words().map(word => "{word}")).filter(row => row.first() == first)
+}
+
+fn traced(plot: Plot, harvest: Harvest, regrowings: Size) -> Text {
+  percent.text(ancestors.risk_of(Plot { ..plot, harvest }, regrowings))
+}
+
+const millet = Plot {
+  frequency: Frequency { parts: 1, whole: 50 },
+  pollination: :crossing,
+  harvest: :pooled,
+  plants: 105,
+}
+
+// The proofs stop before printing, so these follow a large plot's numbers all the way out.
+test "compare prints what tracing ancestors gives" with scenarios {
+  with_tool(() => {
+    report = run_command("compare --frequency 2% --pollination cross --plants 105 --regrowings 3")
+    for done in 0..=3 {
+      expect rows_of(report.stdout, "{done}")
+        == [["{done}", traced(millet, :pooled, done), traced(millet, :one_seed, done)]]
+    }
+  })
+}
+
+test "so does plan, and the plants that it says are needed are just enough" with scenarios {
+  (harvest, option): (Harvest, Str) = each((:pooled, "pooled"), (:one_seed, "one-seed"))
+  with_tool(() => {
+    write_file("millet.csv", "name,frequency,pollination\nMillet,2%,cross")
+    report = run_command("plan millet.csv --space 105 --regrowings 2 --harvest {option}")
+    expect report.exit_code == 1
+    [planted, missed] = rows_of(report.stdout, "Millet") else panic("it's in both tables")
+    expect planted[3..]
+      == ["105", "105", traced(millet, :pooled, 2), traced(millet, :one_seed, 2), "5%"]
+    expect missed[1..4] == [traced(millet, harvest, 2), "5%", "105"]
+
+    needed = missed[4].to_int() else panic("some number of plants is enough")
+    expect ancestors.risk_of(Plot { ..millet, harvest, plants: needed }, 2) <= 50_000
+    expect ancestors.risk_of(Plot { ..millet, harvest, plants: needed - 1 }, 2) > 50_000
   })
 }
 
