@@ -165,11 +165,6 @@ fn lay_eggs(row: Row, genes: Size, plot: Plot) -> Row {
 
   var eggs: Row = []
   for two, chance in row {
-    invariant every question: Question {
-      weigh(eggs, :eggs(genes), plot, question) * scale
-        <= weigh_below(row, two, :plants(genes), plot, question.later(1))
-    }
-
     if chance > 0 {
       one = genes - 2 * two
       if one > plot.plants { panic("a planting has no more plants than its plot") }
@@ -233,11 +228,6 @@ fn pair_up(gametes: [Row], plot: Plot) -> List<Row> {
 
   var by_genes = List<Row>()
   for eggs, row in gametes {
-    invariant every question: Question {
-      weigh_rows(by_genes, :plants, plot, question) * scale
-        <= weigh_rows_below(gametes, eggs, :gametes, plot, question)
-    }
-
     for pollen, chance in row {
       invariant every question: Question {
         weigh_rows(by_genes, :plants, plot, question) * scale
@@ -358,7 +348,6 @@ pub fn losses(plot: Plot, regrowings: Size) -> List<Bounds> {
   proof both_bounds(seeds, all[0], plot, 0)
   for done in 0..regrowings {
     invariant all.size == done + 1 and seeds.are_below(plot, done)
-    invariant every at, bounds in all { bounds.hold(plot, at) }
 
     spec before = seeds
     seeds = seeds.regrown(plot)

@@ -32,14 +32,7 @@ fn Tally.add_all(edit self, ways: Nat, outcomes: [Outcome]) {
     @added_up(measure) == (old self).added_up(measure) + ways.value() * added_up(outcomes, measure)
   }
 
-  for at, outcome in outcomes {
-    invariant every measure: Measure {
-      @added_up(measure)
-        == (old self).added_up(measure) + ways.value() * added_up(outcomes[..at], measure)
-    }
-
-    @add(outcome.state, ways.mul(outcome.ways))
-  }
+  for outcome in outcomes { @add(outcome.state, ways.mul(outcome.ways)) }
 }
 
 fn Tally.step(self, plot: Plot, stage: Stage) -> Tally {

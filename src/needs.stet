@@ -79,11 +79,7 @@ fn Finder.learn(edit self, plots: [Plot]) {
   unknown = Set.of(plots.filter(plot => not @risks.has(plot))).keys()
   regrowings = @scheme.regrowings
   chances = parallel.map(unknown, plot => risk.known(plot, regrowings))
-  prove every at, plot in unknown { risk.known(plot, regrowings) == chances[at] }
   for at, chance in chances {
-    invariant @scheme == old @scheme
-    invariant every plot, known in @risks { risk.known(plot, @scheme.regrowings) == known }
-
     @risks[unknown[at]] = chance else panic("a risk that was worked out is known")
   }
 }

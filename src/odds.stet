@@ -76,9 +76,10 @@ fn scaled(weight: Int, ratio: Ratio) -> Int {
   var above = ratio.above, below = ratio.below
   spec var divisor = 1
   while below >= 1 << 66 {
+    // Once any bits are dropped, the bottom is still long enough for that to lose little.
     invariant 0 <= above <= below and (divisor == 1 or divisor > 1 and below >= 1 << 65)
-    invariant above * divisor <= ratio.above < (above + 1) * divisor
-    invariant (below - 1) * divisor < ratio.below <= below * divisor
+    invariant above * divisor <= ratio.above < (above + 1) * divisor  // Rounded down.
+    invariant (below - 1) * divisor < ratio.below <= below * divisor  // Rounded up.
 
     above /= 2
     below = (below + 1) / 2
@@ -156,9 +157,6 @@ fn odds_of(draw: Draw) -> Odds {
   proof draws.ways_add_up(draw)
   proof draws.possible_numbers(draw, likeliest)
   prove peak * draw.total() <= total * draw.ways(likeliest)
-  prove every at, weight in weights {
-    weight >= 0 and weight * draw.ways(likeliest) <= peak * draw.ways(first + at)
-  }
 
   prove every at, weight in weights {
     weight * certain / total * draw.total() <= draw.ways(first + at) * certain

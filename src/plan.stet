@@ -138,9 +138,6 @@ fn Plan.plants_at(self, mark: Mark, edit finder: Finder) -> List<Size>? {
   var wanted = List<Size>()
   for at, reached in to_reach {
     invariant wanted.size == at
-    invariant every done, plants in wanted {
-      @is_at_mark(done, mark, to_reach[done], to_pass[done], plants)
-    }
 
     tied = if to_pass[at] is some(passed) { min(passed, mark.plants) } else { mark.plants }
     wanted.push(max(max(try reached, tied), @allotments[at].plants))
@@ -235,8 +232,6 @@ fn Plan.add_one_plant(edit self, at: Size) {
   } by {
     one_more_plant(old self, rival, at, @plants())
   }
-
-  proof same_rivals(old self, self)
 }
 
 pub fn share(collections: [Collection], field: Space, scheme: Scheme) -> Plan {
@@ -273,8 +268,6 @@ pub fn share(collections: [Collection], field: Space, scheme: Scheme) -> Plan {
     // Single plants settle the last ties. If they go on for long, a collection with large plants
     // has run out of room, and the others can leap again.
     for _ in 0..=collections.size {
-      invariant plan.continues(empty) and plan.can_afford(plan.plants())
-
       prove every rival: Rival {
         if plan.has_rival(rival) {
           every allotment in plan.allotments {

@@ -47,6 +47,17 @@ pub fn choices(count: Size) -> List<Nat> {
     division = row[picked].mul(nat(count - picked)).div_rem(nat(picked + 1))
       else panic("the divisor is at least 1")
     proof next_choice(count, picked)
+
+    // The division leaves no remainder.
+    prove division.quotient.value() == choose(count, picked + 1) by {
+      exact_quotient(
+        division.quotient.value(),
+        division.remainder.value(),
+        picked + 1,
+        choose(count, picked + 1),
+      )
+    }
+
     row.push(division.quotient)
   }
 

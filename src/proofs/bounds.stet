@@ -121,7 +121,6 @@ proof fn one_share(
   model.never_negative(question, plot, family.point(at))
   draws.ways_add_up(draw)
   one_chance(before, row, at, row.size, family, plot, question)
-  prove gain == (row[at] - before[at]) * future
   prove (row[at] - before[at]) * certain * draw.total() <= chance * share * draw.total()
   prove (row[at] - before[at]) * draw.total() <= chance * draw.ways(number)
 }
@@ -204,7 +203,6 @@ proof fn first_pairs(
 
   claim after_pairs * model.sowings(plot) <= certain * question.ways(plot, :stored)
 
-  prove after_pairs * factorial(plot.plants) * per_gamete <= after_eggs
   prove after_pairs * factorial(plot.plants) * per_gamete * per_gamete <= after_eggs * per_gamete
 }
 

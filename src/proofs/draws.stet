@@ -14,12 +14,6 @@ pub spec fn Draw.end(self) -> Int {
   }
 }
 
-proof fn power_sign(base: Int, exponent: Int) {
-  require base >= 0
-  claim power(base, exponent) >= 0
-  claim (power(base, exponent) == 0) == (base == 0 and exponent > 0)
-}
-
 pub proof fn possible_numbers(draw: Draw, number: Int) {
   require draw.is_possible()
   claim 0 <= draw.lowest() <= draw.highest() < draw.end()
@@ -28,21 +22,6 @@ pub proof fn possible_numbers(draw: Draw, number: Int) {
   } else {
     draw.ways(number) == 0
   }
-
-  if draw is :binomial(draws, parts, whole) {
-    power_sign(parts, number)
-    power_sign(whole - parts, draws - number)
-  }
-}
-
-proof fn same_ways_below(draw: Draw, end: Int) {
-  decreases end
-  claim draw.ways_below(end) == match draw {
-    :binomial(draws, parts, whole) => ways.ways_below(draws, end, parts, whole - parts)
-    :overlap(seeds, eggs, pollen) => ways.splits_below(eggs, seeds - eggs, pollen, end)
-  }
-
-  if end > 0 { same_ways_below(draw, end - 1) }
 }
 
 proof fn no_ways_outside(draw: Draw, end: Int) {
@@ -51,7 +30,6 @@ proof fn no_ways_outside(draw: Draw, end: Int) {
   claim if end <= draw.lowest() { draw.ways_below(end) == 0 }
   claim if end > draw.highest() { draw.ways_below(end) == draw.ways_below(draw.highest() + 1) }
 
-  possible_numbers(draw, end - 1)
   if end > 0 { no_ways_outside(draw, end - 1) }
 }
 
@@ -63,7 +41,6 @@ pub proof fn ways_add_up(draw: Draw) {
 
   no_ways_outside(draw, draw.lowest())
   no_ways_outside(draw, draw.end())
-  same_ways_below(draw, draw.end())
   match draw {
     :binomial(draws, parts, whole) => ways.binomial_sums(draws, parts, whole - parts)
     :overlap(seeds, eggs, pollen) => ways.all_splits(eggs, seeds - eggs, pollen)
@@ -110,7 +87,6 @@ proof fn next_overlap(eggs: Int, others: Int, pollen: Int, n: Int) {
     == choose(eggs, n) * choose(others, pollen - n) * ((eggs - n) * (pollen - n))
 
   ways.next_choice(eggs, n)
-  ways.next_choice(others, pollen - n - 1)
 }
 
 pub proof fn next_number(draw: Draw, n: Int) {

@@ -28,7 +28,6 @@ pub proof fn more_numbers(
   if to > 0 {
     more_numbers(question, plot, draw, next, offset, min(from, to - 1), to - 1)
     never_negative(question, plot, next.point(offset + (to - 1)))
-    draws.possible_numbers(draw, to - 1)
   }
 }
 
@@ -123,8 +122,6 @@ proof fn next_point(plot: Plot, point: Point, step: Step, number: Int) {
   claim step.draw.ways(number) == 0 or step.draw.ways(number) > 0 and next.fits(plot)
   claim next.absent(plot)
     == step.next.point(step.offset).absent(plot) - step.next.slope(plot) * number
-
-  draws.possible_numbers(step.draw, number)
 }
 
 // On average, a step leaves the frequency as it was.
@@ -221,8 +218,6 @@ proof fn all_may_miss(plot: Plot, regrowings: Int, point: Point) {
 
   if (regrowings > 0 or point.carriers() is none) and point.step(plot) is some(step) {
     spec left = losing(regrowings).past(point)
-    even_steps(plot, point)
-    draws.possible_numbers(step.draw, 0)
     all_may_miss(plot, left.regrowings, step.next.point(0))
     more_numbers(left, plot, step.draw, step.next, 0, 1, step.draw.end())
     prove left.ways_below(plot, step.draw, step.next, 0, 1) > 0

@@ -50,15 +50,8 @@ proof fn rounded_ratio(weight: Int, ratio: Ratio, above: Int, below: Int, diviso
   claim 0 <= rounded <= weight
   claim rounded * ratio.below <= weight * ratio.above < (rounded + 2) * ratio.below
 
-  prove rounded * below <= weight * above < (rounded + 1) * below
-  prove 0 <= rounded <= weight
-  prove rounded * ratio.below <= rounded * below * divisor
   prove rounded * below * divisor <= weight * above * divisor
-  if divisor > 1 {
-    prove weight * (above + 1) < (rounded + 2) * (below - 1)
-    prove weight * ratio.above <= weight * (above + 1) * divisor
-    prove weight * (above + 1) * divisor < (rounded + 2) * (below - 1) * divisor
-  }
+  if divisor > 1 { prove weight * (above + 1) < (rounded + 2) * (below - 1) }
 }
 
 proof fn keeps_falling(side: Side, earlier: Int, later: Int) {
@@ -84,7 +77,6 @@ proof fn one_step(side: Side, step: Int) {
   }
 
   draws.possible_numbers(side.draw, side.likeliest)
-  draws.possible_numbers(side.draw, side.likeliest + if side.is_higher { step } else { -step })
   if step < side.length() {
     keeps_falling(side, 0, step)
     draws.next_number(side.draw, side.likeliest + if side.is_higher { step } else { -step - 1 })
@@ -132,8 +124,6 @@ proof fn error_grows(
   claim next * top <= peak * next_ways <= (next + error + 2) * top
 
   prove next * below * top <= weight * above * top <= peak * ways * above
-  prove peak * ways * above <= (weight + error) * top * above
-  prove (weight + error) * above <= (next + error + 2) * below
   prove (weight + error) * above * top <= (next + error + 2) * below * top
 }
 
@@ -150,12 +140,7 @@ proof fn slow_start(side: Side, step: Int, steps: Int) {
   if steps > 0 {
     slow_start(side, step, steps - 1)
     one_step(side, steps - 1)
-    one_step(side, steps)
-    one_step(side, step)
     keeps_falling(side, steps - 1, step)
-    prove side.ways(steps) <= side.ways(steps - 1)
-    prove side.ways(steps - 1) * above <= side.ways(steps) * below
-    prove side.ways(steps - 1) * (below - above) <= side.ways(0) * (below - above)
   }
 }
 
@@ -174,9 +159,7 @@ proof fn fast_end(side: Side, step: Int, from: Int) {
   one_step(side, from + 1)
   if from + 1 < side.length() {
     fast_end(side, step, from + 1)
-    one_step(side, from + 2)
     keeps_falling(side, step, from + 1)
-    prove side.ways(from + 2) * below <= side.ways(from + 1) * above
   }
 }
 
@@ -187,9 +170,6 @@ proof fn tail_bound(top: Int, next: Int, tail: Int, below: Int, drop: Int, steps
   claim peak * tail <= 4 * steps * steps * top
 
   prove 2 * next <= top
-  prove top * below <= 2 * steps * top * drop
-  prove below <= 2 * steps * drop
-  prove tail * drop <= next * 2 * steps * drop
   prove tail <= 2 * steps * next
 }
 
@@ -203,7 +183,6 @@ proof fn short_tail(side: Side, step: Size) {
 
   one_step(side, step)
   if step < side.length() {
-    one_step(side, step + 1)
     slow_start(side, step, step + 1)
     fast_end(side, step, step)
     spec below = side.below(step)
@@ -217,9 +196,6 @@ proof fn normalized(weight: Int, total: Int, ways: Int, top: Int, all_ways: Int)
   require weight * top <= peak * ways, peak * all_ways <= total * top
   claim total > 0 and weight * certain / total * all_ways <= ways * certain
 
-  prove total > 0
-
   spec chance = weight * certain / total
-  prove chance >= 0 and chance * total <= weight * certain
   prove chance * peak * all_ways <= chance * total * top <= weight * certain * top
 }

@@ -58,8 +58,6 @@ proof fn within_field(plan: Plan, at: Int) {
   spec allotment = plan.allotments[at]
   claim allotment.plants + plan.spare.units / allotment.collection.plant_space.units
     <= capacity(plan.field, allotment.collection)
-
-  prove allotment.plants * allotment.collection.plant_space.units <= planted(plan.allotments)
 }
 
 proof fn more_space(ours: [Allotment], theirs: [Allotment], at: Int, end: Int) {
@@ -91,7 +89,6 @@ proof fn room_to_catch_up(plan: Plan, rival: Rival, at: Int) {
   }
 
   more_space(plan.allotments, rival.allotments, at, plan.allotments.size)
-  within_field(plan, at)
 }
 
 // A collection that has reached a rival's level stays there as it gets more plants.
@@ -111,14 +108,6 @@ proof fn still_matched(plan: Plan, rival: Rival, wanted: [Size]) {
   require every at, plants in wanted { plants >= plan.allotments[at].plants }
   require rival.is_matched(plan.plants(), plan.field, plan.scheme)
   claim rival.is_matched(wanted, plan.field, plan.scheme)
-
-  prove every at, allotment in rival.allotments {
-    wanted[at] > capacity(plan.field, allotment.collection)
-      or not plan.scheme.misses(allotment.collection, wanted[at], rival.level(allotment.collection))
-  } by {
-    within_field(plan, at)
-    stays_matched(plan, rival, at, plan.allotments[at].plants, wanted[at])
-  }
 }
 
 // `plants` is what a mark gives the allotment, from the searches for its level and the next.
@@ -165,18 +154,10 @@ proof fn one_at_mark(
   room_to_catch_up(plan, rival, at)
   within_field(plan, at)
   if mark.level > rival.worst {
-    needs.none_fewer(
-      ours.goal(mark.level, plan.spare),
-      plan.scheme,
-      reached,
-      rival.allotments[at].plants,
-    )
-    needs.none_fewer(
-      ours.goal(mark.level - 1, plan.spare),
-      plan.scheme,
-      passed,
-      rival.allotments[at].plants,
-    )
+    // The rival's plants reach both levels, so neither search finds more than that.
+    spec theirs = rival.allotments[at].plants
+    needs.none_fewer(ours.goal(mark.level, plan.spare), plan.scheme, reached, theirs)
+    needs.none_fewer(ours.goal(mark.level - 1, plan.spare), plan.scheme, passed, theirs)
   } else if ours.can_grow(plan.spare) and reached is some(least) {
     stays_matched(plan, rival, at, least, plants)
   } else {
@@ -240,9 +221,9 @@ proof fn one_more_plant(plan: Plan, rival: Rival, at: Int, wanted: [Size]) {
 
   matched_or_can_grow(plan, rival)
   if plan.allotments[at].risk > rival.worst {
+    // It's worse off than in the rival, which must therefore give it more plants.
     room_to_catch_up(plan, rival, at)
   } else {
-    prove every allotment in plan.allotments { allotment.risk <= rival.level(allotment.collection) }
     still_matched(plan, rival, wanted)
   }
 }
@@ -260,8 +241,4 @@ spec fn Plan.continues(self, earlier: Plan) -> Bool {
 proof fn same_rivals(earlier: Plan, plan: Plan) {
   require plan.continues(earlier), earlier.can_afford(plan.plants())
   claim plan.can_afford(plan.plants())
-
-  prove every rival: Rival {
-    if plan.has_rival(rival) { earlier.has_rival(rival) }
-  }
 }

@@ -12,6 +12,11 @@ pub proof fn next_choice(count: Int, picked: Int) {
   }
 }
 
+proof fn exact_quotient(quotient: Int, remainder: Int, divisor: Int, factor: Int) {
+  require 0 <= remainder < divisor, quotient * divisor + remainder == factor * divisor
+  claim quotient == factor
+}
+
 // To order things, pick those that come first, and then order those and the rest.
 pub proof fn orders_by_choice(count: Int, picked: Int) {
   require 0 <= picked <= count
