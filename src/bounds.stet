@@ -3,6 +3,9 @@
 // It takes the same steps as exact.stet, but in fixed point, and always rounds down. So each state
 // has at least the chance that's kept for it, and whatever was rounded away could belong to any.
 // Unlikely states round down to nothing and cost nothing, which is what makes large plots quick.
+//
+// Each step claims that it makes no event likelier than the model's step would. proofs/bounds.stet
+// has the terms that those claims use.
 import big { power }
 import ./draws { Draw }
 import ./model { Event, Family, Point, Question }
@@ -30,7 +33,7 @@ type Seeds =
 // Shares `chance` out by the odds, with each count raised by `offset`.
 fn spread(edit row: Row, chance: Units, draw: Odds, offset: Size = 0) {
   claim every family: Family, plot: Plot, question: Question {
-    (weigh(row, family, plot, question) - weigh(old row, family, plot, question)) * draw.of.total()
+    gain(old row, row, family, plot, question) * draw.of.total()
       <= chance * question.ways_below(plot, draw.of, family, offset, draw.of.end())
   }
 
@@ -46,52 +49,32 @@ fn spread(edit row: Row, chance: Units, draw: Odds, offset: Size = 0) {
 
   for at, share in draw.chances {
     invariant every family: Family, plot: Plot, question: Question {
-      (weigh(row, family, plot, question) - weigh(old row, family, plot, question))
-          * draw.of.total()
+      gain(old row, row, family, plot, question) * draw.of.total()
         <= chance * question.ways_below(plot, draw.of, family, offset, draw.first + at)
     }
 
     spec before = row
     row[start + at] += odds.times(chance, share)
     prove every family: Family, plot: Plot, question: Question {
-      (weigh(row, family, plot, question) - weigh(before, family, plot, question)) * draw.of.total()
+      gain(before, row, family, plot, question) * draw.of.total()
         <= chance * draw.of.ways(draw.first + at) * question.ways(plot, family.point(start + at))
     } by {
-      one_share(
-        before,
-        row,
-        start + at,
-        chance,
-        share,
-        draw.of,
-        draw.first + at,
-        family,
-        plot,
-        question,
-      )
+      one_share(before, row, chance, draw, offset, at, family, plot, question)
     }
   }
 
+  spec reached = draw.first + draw.chances.size
   prove every family: Family, plot: Plot, question: Question {
-    question.ways_below(plot, draw.of, family, offset, draw.first + draw.chances.size)
+    question.ways_below(plot, draw.of, family, offset, reached)
       <= question.ways_below(plot, draw.of, family, offset, draw.of.end())
   } by {
-    model.more_numbers(
-      question,
-      plot,
-      draw.of,
-      family,
-      offset,
-      draw.first + draw.chances.size,
-      draw.of.end(),
-    )
+    model.more_numbers(question, plot, draw.of, family, offset, reached, draw.of.end())
   }
 }
 
 fn spread_in_row(edit rows: List<Row>, at: Size, chance: Units, draw: Odds) {
   claim every layout: Layout, plot: Plot, question: Question {
-    (weigh_rows(rows, layout, plot, question) - weigh_rows(old rows, layout, plot, question))
-        * draw.of.total()
+    rows_gain(old rows, rows, layout, plot, question) * draw.of.total()
       <= chance * question.ways_below(plot, draw.of, layout.family(at), 0, draw.of.end())
   }
 
@@ -99,9 +82,8 @@ fn spread_in_row(edit rows: List<Row>, at: Size, chance: Units, draw: Odds) {
   spec before = rows
   spread(edit rows[at], chance, draw)
   prove every layout: Layout, plot: Plot, question: Question {
-    weigh_rows(rows, layout, plot, question) - weigh_rows(old rows, layout, plot, question)
-      == weigh(rows[at], layout.family(at), plot, question)
-        - weigh(before[at], layout.family(at), plot, question)
+    rows_gain(old rows, rows, layout, plot, question)
+      == gain(before[at], rows[at], layout.family(at), plot, question)
   } by {
     one_row(old rows, before, -1, before.size, layout, plot, question)
     one_row(before, rows, at, rows.size, layout, plot, question)
@@ -134,20 +116,16 @@ fn redraw(pool: Row, plot: Plot) -> Row {
 fn pollinate(edit gametes: List<Row>, eggs: Row, pollen: Odds) {
   claim every family: Family, plot: Plot, question: Question {
     if is_pollinated_by(family, plot, pollen.of) {
-      (
-        weigh_rows(gametes, :gametes, plot, question)
-          - weigh_rows(old gametes, :gametes, plot, question)
-      ) * pollen.of.total() <= weigh(eggs, family, plot, question)
+      rows_gain(old gametes, gametes, :gametes, plot, question) * pollen.of.total()
+        <= weigh(eggs, family, plot, question)
     }
   }
 
   for carriers, chance in eggs {
     invariant every family: Family, plot: Plot, question: Question {
       if is_pollinated_by(family, plot, pollen.of) {
-        (
-          weigh_rows(gametes, :gametes, plot, question)
-            - weigh_rows(old gametes, :gametes, plot, question)
-        ) * pollen.of.total() <= weigh_below(eggs, carriers, family, plot, question)
+        rows_gain(old gametes, gametes, :gametes, plot, question) * pollen.of.total()
+          <= weigh_below(eggs, carriers, family, plot, question)
       }
     }
 
@@ -165,23 +143,23 @@ fn lay_eggs(row: Row, genes: Size, plot: Plot) -> Row {
 
   var eggs: Row = []
   for two, chance in row {
+    // The eggs so far come from the plantings so far.
+    invariant every question: Question {
+      weigh(eggs, :eggs(genes), plot, question) * scale
+        <= weigh_below(row, two, :plants(genes), plot, question.later(1))
+    }
+
     if chance > 0 {
       one = genes - 2 * two
       if one > plot.plants { panic("a planting has no more plants than its plot") }
       spec before = eggs
       spread(edit eggs, chance, odds.binomial(one, 1, 2), two)
       prove every question: Question {
-        (weigh(eggs, :eggs(genes), plot, question) - weigh(before, :eggs(genes), plot, question))
-            * scale
+        gain(before, eggs, :eggs(genes), plot, question) * scale
           <= chance * question.later(1).ways(plot, :plants(two, one))
       } by {
-        one_point(
-          weigh(eggs, :eggs(genes), plot, question) - weigh(before, :eggs(genes), plot, question),
-          chance,
-          :plants(two, one),
-          plot,
-          question,
-        )
+        spec gained = gain(before, eggs, :eggs(genes), plot, question)
+        one_point(gained, chance, :plants(two, one), plot, question)
       }
     }
   }
@@ -210,8 +188,7 @@ fn make_gametes(by_genes: [Row], plot: Plot) -> List<Row> {
     }
 
     prove every question: Question {
-      (weigh_rows(gametes, :gametes, plot, question) - weigh_rows(before, :gametes, plot, question))
-          * power(2 * plot.plants, plot.plants)
+      rows_gain(before, gametes, :gametes, plot, question) * power(2 * plot.plants, plot.plants)
         <= weigh(eggs, :eggs(genes), plot, question)
     }
   }
@@ -228,6 +205,12 @@ fn pair_up(gametes: [Row], plot: Plot) -> List<Row> {
 
   var by_genes = List<Row>()
   for eggs, row in gametes {
+    // The plants so far come from the gametes so far.
+    invariant every question: Question {
+      weigh_rows(by_genes, :plants, plot, question) * scale
+        <= weigh_rows_below(gametes, eggs, :gametes, plot, question)
+    }
+
     for pollen, chance in row {
       invariant every question: Question {
         weigh_rows(by_genes, :plants, plot, question) * scale
@@ -239,19 +222,11 @@ fn pair_up(gametes: [Row], plot: Plot) -> List<Row> {
         spec before = by_genes
         spread_in_row(edit by_genes, eggs + pollen, chance, odds.overlap(plot.plants, eggs, pollen))
         prove every question: Question {
-          (
-            weigh_rows(by_genes, :plants, plot, question)
-              - weigh_rows(before, :plants, plot, question)
-          ) * scale <= chance * question.ways(plot, :gametes(eggs, pollen))
+          rows_gain(before, by_genes, :plants, plot, question) * scale
+            <= chance * question.ways(plot, :gametes(eggs, pollen))
         } by {
-          one_point(
-            weigh_rows(by_genes, :plants, plot, question)
-              - weigh_rows(before, :plants, plot, question),
-            chance,
-            :gametes(eggs, pollen),
-            plot,
-            question,
-          )
+          spec gained = rows_gain(before, by_genes, :plants, plot, question)
+          one_point(gained, chance, :gametes(eggs, pollen), plot, question)
         }
       }
     }

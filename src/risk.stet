@@ -1,5 +1,6 @@
 // A plot's *risk* is its exact chance of losing the variant, rounded up to the next millionth. A
 // target is a whole number of millionths, so the risk meets it just when the exact chance does.
+// The one exception is `leeway`.
 import ./bounds { Bounds }
 import ./exact
 import ./model

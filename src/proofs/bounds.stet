@@ -39,6 +39,20 @@ spec fn weigh_rows(rows: [Row], layout: Layout, plot: Plot, question: Question) 
   weigh_rows_below(rows, rows.size, layout, plot, question)
 }
 
+spec fn gain(before: [Units], row: [Units], family: Family, plot: Plot, question: Question) -> Int {
+  weigh(row, family, plot, question) - weigh(before, family, plot, question)
+}
+
+spec fn rows_gain(
+  before: [Row],
+  rows: [Row],
+  layout: Layout,
+  plot: Plot,
+  question: Question,
+) -> Int {
+  weigh_rows(rows, layout, plot, question) - weigh_rows(before, layout, plot, question)
+}
+
 spec fn Seeds.weigh(self, plot: Plot, question: Question) -> Int {
   match self {
     :pool(pool) => weigh(pool, :pools, plot, question)
@@ -98,42 +112,46 @@ proof fn one_row(
   if end > 0 { one_row(before, rows, at, end - 1, layout, plot, question) }
 }
 
+// Adding the share at `index` of the odds gains no more than the exact share would.
 proof fn one_share(
   before: [Units],
   row: [Units],
-  at: Int,
   chance: Units,
-  share: Units,
-  draw: Draw,
-  number: Int,
+  draw: Odds,
+  offset: Int,
+  index: Int,
   family: Family,
   plot: Plot,
   question: Question,
 ) {
-  require 0 <= at < row.size, row == before.with_item_at(at, row[at]), draw.is_possible()
-  require (row[at] - before[at]) * certain <= chance * share,
-    share * draw.total() <= draw.ways(number) * certain
+  spec number = draw.first + index
+  spec at = offset + number
 
-  spec gain = weigh(row, family, plot, question) - weigh(before, family, plot, question)
-  spec future = question.ways(plot, family.point(at))
-  claim gain * draw.total() <= chance * draw.ways(number) * future
+  require 0 <= index < draw.chances.size,
+    0 <= at < row.size,
+    row == before.with_item_at(at, row[at])
+  require (row[at] - before[at]) * certain <= chance * draw.chances[index]
 
+  claim gain(before, row, family, plot, question) * draw.of.total()
+    <= chance * draw.of.ways(number) * question.ways(plot, family.point(at))
+
+  spec total = draw.of.total()
   model.never_negative(question, plot, family.point(at))
-  draws.ways_add_up(draw)
+  draws.ways_add_up(draw.of)
   one_chance(before, row, at, row.size, family, plot, question)
-  prove (row[at] - before[at]) * certain * draw.total() <= chance * share * draw.total()
-  prove (row[at] - before[at]) * draw.total() <= chance * draw.ways(number)
+  prove (row[at] - before[at]) * certain * total <= chance * draw.chances[index] * total
+  prove (row[at] - before[at]) * total <= chance * draw.of.ways(number)
 }
 
 // Sharing out a point's chance by its step's odds gains no more than the point was worth.
-proof fn one_point(gain: Int, chance: Int, point: Point, plot: Plot, question: Question) {
+proof fn one_point(gained: Int, chance: Int, point: Point, plot: Plot, question: Question) {
   spec asked = if point.carriers() is none { question } else { question.later(1) }
 
   require point.step(plot) is some(step)
-    and gain * step.draw.total()
+    and gained * step.draw.total()
       <= chance * question.ways_below(plot, step.draw, step.next, step.offset, step.draw.end())
 
-  claim gain * point.branches(plot) <= chance * asked.ways(plot, point)
+  claim gained * point.branches(plot) <= chance * asked.ways(plot, point)
 
   model.even_steps(plot, point)
 }
