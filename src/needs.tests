@@ -45,3 +45,14 @@ test "hundreds of plants are just enough, by tracing ancestors" {
   expect ancestors.risk_of(scheme.plot(collection, plants), 3) <= 50_000
   expect ancestors.risk_of(scheme.plot(collection, plants - 1), 3) > 50_000
 }
+
+// Here a plant lowers the chance by less than the bounds are apart, so the leeway comes and goes.
+test "near a trillion plants the risk can rise a millionth, and the plants found are still enough" {
+  scheme = Scheme { harvest: :pooled, regrowings: 5 }
+  collection = collection_with(Frequency { parts: 1, whole: 17_500_000_000 }, :selfing)
+  expect scheme.risk(collection, 901_873_720_775) == 1
+  expect scheme.risk(collection, 901_873_720_776) == 2
+  [some(plants)] = Finder(scheme).fewest_plants([Goal { collection, level: 1 }])
+    else panic("some number of plants is enough")
+  expect scheme.risk(collection, plants) == 1 and scheme.risk(collection, plants - 1) == 2
+}

@@ -80,8 +80,8 @@ test "nor does it at any step from 1 plant to 120, across the change of method a
   expect risks.reversed().is_sorted()
 }
 
-// Here a plant changes the chance by less than the bounds are apart, so rounding could undo it.
-test "nor does it where a very rare variant's risk steps down a millionth" {
+// Here a plant changes the chance very little. needs.tests has a case where rounding undoes that.
+test "nor does it where these very rare pure lines' risk steps down a millionth" {
   (whole, from, expected) = each(
     (1_000_000_000_000_000_000, 1_000_000_499_000, 1_000_000),
     (20_000_000_000, 276_310_211_000, 2),

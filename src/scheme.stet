@@ -61,8 +61,8 @@ pub spec fn Scheme.misses(self, collection: Collection, plants: Size, level: Int
   @known_risk(collection, plants) is some(chance) and chance > level
 }
 
-// More plants never raise the risk, up to this many. It's tested, and the claims that need it say
-// so.
+// More plants never raise the risk, up to this many. The claims that need this have it as a
+// condition, since it's only tested, and the leeway can break it near a trillion plants.
 pub spec fn Scheme.never_rises(self, collection: Collection, most_plants: Int) -> Bool {
   every fewer: Size, more: Size {
     if fewer <= more <= most_plants and @known_risk(collection, fewer) is some(chance) {
