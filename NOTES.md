@@ -11,6 +11,10 @@
 - **Is selection to be modeled?** The spec mentions it but gives no input for it, so there is none.
 - **Who pollinates when one seed is kept per plant?** Taken as the whole plot at random, and not
   hand crosses in pairs, which would lose less.
+- **May a large plot's last digit be too high?** Taken as yes, by 0.0001% at most, as README.md
+  describes, since exact fractions could take hours. It's the one exception to rules 4, 6 and 7, and
+  to a chance that's exactly at the target meeting it. It never hides a miss, but it could name a
+  collection that only just meets its target.
 
 ## Rules that must always hold
 1. A lost variant never reappears.
