@@ -129,17 +129,19 @@ proof fn fair_step(plot: Plot, point: Point, step: Step) {
   require point.fits(plot), point.step(plot) == step
 
   spec draw = step.draw
-  claim step.next.point(step.offset).absent(plot) * draw.total()
-      - step.next.slope(plot) * draw.numbers_below(draw.end())
+  spec drawn_sum = draw.numbers_below(draw.end())
+  claim step.next.point(step.offset).absent(plot) * draw.total() - step.next.slope(plot) * drawn_sum
     == point.absent(plot) * draw.total()
 
   draws.binomial_mean(draw)
   match point {
-    :stored => prove draw.numbers_below(draw.end()) * plot.frequency.whole == (if has_pairs(plot) { plot.plants } else { genes_in(plot) }) * plot.frequency.parts * draw.total()
-    :first_eggs(_) => prove draw.numbers_below(draw.end()) * plot.frequency.whole == plot.plants * plot.frequency.parts * draw.total()
-    :pool(genes) => prove draw.numbers_below(draw.end()) == genes * draw.total()
-    :plants(_, one) => prove 2 * draw.numbers_below(draw.end()) == one * draw.total()
-    :eggs(_, genes) => prove 2 * draw.numbers_below(draw.end()) == genes * draw.total()
+    :stored | :first_eggs(_) => {
+      spec count = if has_pairs(plot) { plot.plants } else { genes_in(plot) }
+      prove drawn_sum * plot.frequency.whole == count * plot.frequency.parts * draw.total()
+    }
+    :pool(genes) => prove drawn_sum == genes * draw.total()
+    :plants(_, one) => prove 2 * drawn_sum == one * draw.total()
+    :eggs(_, genes) => prove 2 * drawn_sum == genes * draw.total()
     :gametes(_, _) => {}
   }
 }
