@@ -169,6 +169,30 @@ test "so does plan, and the plants that it says are needed are just enough" with
   })
 }
 
+// Plans a field of 100 for a collection that needs 59 plants, or 90 for a target of 1%.
+fn plan_with_column(heading: Str, cell: Str) -> CommandResult {
+  write_file("teff.csv", "name,frequency,pollination,\"{heading}\"\nTeff,5%,self,{cell}")
+  run_command("plan teff.csv --space 100")
+}
+
+test "only 25 plants of size 4 fit, however their heading is spaced" with scenarios {
+  heading = each("Plant\nspace", "Plant\u{a0}space", "Plant  space", "plant_space\u{a0}")
+  with_tool(() => {
+    outcome = plan_with_column(heading, "4")
+    expect rows_of(outcome.stdout, "Teff")[0][3..5] == ["25", "100"]
+    expect outcome.exit_code == 1 and outcome.stderr == ""
+  })
+}
+
+test "plan says which columns it ignored" with scenarios {
+  (heading, cell) = each(("Plant space (m2)", "4"), ("Target (%)", "1"))
+  with_tool(() => {
+    expect plan_with_column(heading, cell).stderr
+      == "regrow: teff.csv: ignored the column '{heading}'. "
+        + "Only name, frequency, pollination, target and plant_space are read.\n"
+  })
+}
+
 test "plan refuses wrong input" with scenarios {
   (arguments, message) = each(
     ("none.csv --space 3", "no such file"),
