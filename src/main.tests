@@ -193,6 +193,35 @@ test "plan says which columns it ignored" with scenarios {
   })
 }
 
+table Stray | text: Str  | is_spacing: Bool {
+  space     | " "        | true
+  tab       | "\t"       | true
+  new_line  | "\r\n"     | true
+  no_break  | "\u{a0}"   | true
+  invisible | "\u{200b}" | true
+  hyphen    | "-"        | true
+  letter    | "s"        | false
+  unit      | "(%)"      | false
+  accent    | "é"        | false
+}
+
+test "whatever its heading, a column is either read or said to be ignored" (
+  strays: List<(Stray, u8)>,
+) with scenarios {
+  (column, cell) = each(("Plant_space", "4"), ("TARGET", "1%"))
+  var letters = column.char_list().map(letter => "{letter}")
+  for (stray, at) in strays { letters.insert(Int(at) % (letters.size + 1), stray.text) }
+  with_tool(() => {
+    outcome = plan_with_column(letters.join(""), cell)
+    if strays.all(((stray, _)) => stray.is_spacing) {
+      expect outcome == plan_with_column(column.lower_ascii(), cell)
+    } else {
+      expect outcome.stderr.contains("ignored the column")
+      expect outcome.stdout == plan_with_column("notes", cell).stdout
+    }
+  })
+}
+
 test "plan refuses wrong input" with scenarios {
   (arguments, message) = each(
     ("none.csv --space 3", "no such file"),
