@@ -33,5 +33,5 @@
 - A chance that's exactly at the target meets it.
 - A frequency of 0 or 1 is refused, as is a target of 0 or one that isn't a multiple of 0.0001%.
 - A frequency has at most 18 decimal places, and a space at most 4.
-- Column names ignore case, and may have a space or a hyphen for the underscore. Other columns and
-  blank rows are ignored. A file with no collections is refused.
+- A heading's case, spacing, hyphens, underscores and invisible characters don't matter.
+- Blank rows are ignored. A file with no collections is refused.

@@ -1,5 +1,6 @@
 // The curator's list of collections, and reading it from CSV.
 import csv
+import unicode
 import ./percent { Millionths }
 import ./plot { Frequency, Pollination }
 
@@ -53,11 +54,30 @@ pub ListError is Shown {
   }
 }
 
+// The words that a person sees, whatever spaces or line breaks are between them.
+fn visible_words(text: Str) -> List<Text> {
+  visible = unicode.split_where(text, c => unicode.is_default_ignorable(c)).join("")
+  unicode.words(visible).map(word => "{word}")
+}
+
+// Returns none if the heading isn't that of a column which is read.
+fn column_under(heading: Str) -> Text? {
+  letters = visible_words(heading).join("").lower_ascii().replace("-", "").replace("_", "")
+  csv.column_names<Row>().first_where(column => column.replace("_", "") == letters)
+}
+
+// The curator has to be told of `ignored_headings`, since a column that's optional may be among
+// them.
+pub data Listing { collections: List<Collection>, ignored_headings: List<Text> }
+
 // Names have to differ, since the plan tells by name which collections miss their targets.
-pub fn read_list(text: Str, usual_target: Target) -> List<Collection> {
+pub fn read_list(text: Str, usual_target: Target) -> Listing {
   options = csv.RecordOptions { allow_missing: ["target", "plant_space"], trim_cells: true }
   var reader = csv.named_reader(text, ',')
-  reader.rename_columns(name => name.trim().lower_ascii().replace(" ", "_").replace("-", "_"))
+  ignored_headings = reader.names
+    .map(heading => visible_words(heading).join(" "))
+    .filter(heading => not heading.is_empty() and column_under(heading) is none)
+  reader.rename_columns(heading => column_under(heading) else "{heading}")
   var collections = List<Collection>(), names = Set<Text>()
   while reader.next() {
     if reader.row.all(cell => cell.is_blank()) { continue }  // Spreadsheets save such rows.
@@ -74,5 +94,5 @@ pub fn read_list(text: Str, usual_target: Target) -> List<Collection> {
   }
 
   if collections.is_empty() { fail ListError.no_collections }
-  collections
+  Listing { collections, ignored_headings }
 }

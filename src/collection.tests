@@ -8,7 +8,7 @@ fn refusal(text: Str) -> Text {
 
 test "target and plant_space may be blank or missing" {
   text = each("{header}Teff,1/30,self,,\n", "name,frequency,pollination\nTeff,1/30,self")
-  expect read_list(text, usual) == [
+  expect read_list(text, usual).collections == [
     Collection {
       name: "Teff",
       frequency: Frequency { parts: 1, whole: 30 },
@@ -22,7 +22,7 @@ test "target and plant_space may be blank or missing" {
 test "a spreadsheet's export is read" {
   text = "\u{feff}Pollination, Name ,Origin,Frequency,Plant space,Target\r\n"
     + "Cross,\"Maíz, blue\",Peru, 2.5% ,0.25,0.01\r\n,,,,,\r\n"
-  expect read_list(text, usual) == [
+  expect read_list(text, usual).collections == [
     Collection {
       name: "Maíz, blue",
       frequency: Frequency { parts: 1, whole: 40 },

@@ -65,18 +65,31 @@ fn print(text: Str, exit_code: u8 = succeeded) -> u8 {
   exit_code
 }
 
+fn warn_of_ignored(file: cli.File, headings: [Text]) {
+  if headings.is_empty() { return }
+  columns = if headings.size == 1 { "column" } else { "columns" }
+  io.print_error(
+    "regrow: {file}: ignored the {columns} '{headings.join("', '")}'. "
+      + "Only name, frequency, pollination, target and plant_space are read."
+  )
+}
+
 fn run_plan(file: cli.File, field: Field) -> u8 {
   text = io.read_text(file.path()) catch e { return io.report(bad_input, "regrow: {e}") }
-  collections = collection.read_list(text, field.target) catch e {
+  listing = collection.read_list(text, field.target) catch e {
     return io.report(bad_input, "regrow: {file}: {system.unquoted_line("{e}")}")
   }
 
   scheme = Scheme { harvest: field.harvest, regrowings: field.regrowings }
-  shared = plan.share(collections, field.space, scheme)
-  print(
+  shared = plan.share(listing.collections, field.space, scheme)
+  exit_code = print(
     report.field_plan(shared),
     if shared.misses().is_empty() { succeeded } else { target_missed },
   )
+
+  // This comes last, so that a long plan doesn't scroll it out of sight.
+  warn_of_ignored(file, listing.ignored_headings)
+  exit_code
 }
 
 fn main() -> u8 {
