@@ -33,6 +33,15 @@ test "a spreadsheet's export is read" {
   ]
 }
 
+test "blank rows and other columns are ignored, even above the headings or when repeated" {
+  text = each(
+    ",,\nname,frequency,pollination\nTeff,5%,self\n",
+    "name,frequency,pollination\nTeff,5%,self\n \n",
+    "name,frequency,pollination,Notes,Notes\nTeff,5%,self,tall,early\n",
+  )
+  expect refusal(text) == "accepted"
+}
+
 test "a wrong cell is refused by its line and column" {
   (row, column) = each(
     (" ,5%,self,,", "name"),
