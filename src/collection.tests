@@ -42,6 +42,33 @@ test "blank rows and other columns are ignored, even above the headings or when 
   expect refusal(text) == "accepted"
 }
 
+type Width = Int where 1 <= it <= 9
+type Filler = Int where 0 <= it <= 3
+type Clutter = blank_row(at: u8, Width, Filler) | other_column(at: u8, Filler)
+
+test "no blank rows or other columns change what's read" (clutter: List<Clutter>) {
+  plain = "{header}Teff,1/30,self,1%,0.5\nRye,2%,cross,,"
+  var rows = csv.rows(plain, ',')
+  for item in clutter {
+    if item is :other_column(at, filler) {
+      for line, edit row in rows {
+        cell = if line == 0 { ["Notes", "notes", "", " "][filler] } else { "5%" }
+        row.insert(Int(at) % (row.size + 1), cell)
+      }
+    }
+  }
+
+  for item in clutter {
+    if item is :blank_row(at, width, filler) {
+      blank: Text = ["", " ", "\t", "\u{a0}"][filler]
+      rows.insert(Int(at) % (rows.size + 1), List.filled(width, blank))
+    }
+  }
+
+  cluttered = rows.map(row => row.join(",")).join("\n")
+  expect read_list(cluttered, usual).collections == read_list(plain, usual).collections
+}
+
 test "a wrong cell is refused by its line and column" {
   (row, column) = each(
     (" ,5%,self,,", "name"),
