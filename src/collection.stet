@@ -1,8 +1,7 @@
 // The curator's list of collections, and reading it from CSV.
-import csv
-import unicode
 import ./percent { Millionths }
 import ./plot { Frequency, Pollination }
+import ./sheet { Row }
 
 // The highest chance of loss that the curator accepts. No number of plants could meet 0.
 pub data Target { chance: Millionths } where chance > 0
@@ -31,18 +30,6 @@ pub data Collection {
   plant_space: PlantSpace,
 }
 
-type Name = Text where not it.is_empty(), "can't be blank"
-
-data Row {
-  name: Name,
-  frequency: Frequency,
-  pollination: Pollination,
-  target: Target?,
-  plant_space: PlantSpace?,
-}
-
-Row is csv.Csv
-
 pub type ListError = no_collections | repeated_name(line: Size, name: Text)
 
 pub ListError is Shown {
@@ -54,45 +41,37 @@ pub ListError is Shown {
   }
 }
 
-// The words that a person sees, whatever spaces or line breaks are between them.
-fn visible_words(text: Str) -> List<Text> {
-  visible = unicode.split_where(text, c => unicode.is_default_ignorable(c)).join("")
-  unicode.words(visible).map(word => "{word}")
+fn read_plant_space(row: Row) -> PlantSpace? {
+  amount = Amount.read(try row.get("plant_space"))
+    else fail row.error("plant_space", "must be a number with at most 4 decimal places")
+  if amount <= 0 { fail row.error("plant_space", "must be above 0") }
+  amount
 }
 
-// Returns none if the heading isn't that of a column which is read.
-fn column_under(heading: Str) -> Text? {
-  letters = visible_words(heading).join("").lower_ascii().replace("-", "").replace("_", "")
-  csv.column_names<Row>().first_where(column => column.replace("_", "") == letters)
+fn read_row(row: Row, usual_target: Target) -> Collection {
+  Collection {
+    name: row.get("name") else fail row.error("name", "can't be blank"),
+    frequency: row.required<Frequency>("frequency"),
+    pollination: row.required<Pollination>("pollination"),
+    target: row.optional<Target>("target") else usual_target,
+    plant_space: read_plant_space(row) else 1,
+  }
 }
 
-// The curator has to be told of `ignored_headings`, since a column that's optional may be among
-// them.
+// The curator has to be told of `ignored_headings`, since one may be meant for an optional column.
 pub data Listing { collections: List<Collection>, ignored_headings: List<Text> }
 
 // Names have to differ, since the plan tells by name which collections miss their targets.
 pub fn read_list(text: Str, usual_target: Target) -> Listing {
-  options = csv.RecordOptions { allow_missing: ["target", "plant_space"], trim_cells: true }
-  var reader = csv.named_reader(text, ',')
-  ignored_headings = reader.names
-    .map(heading => visible_words(heading).join(" "))
-    .filter(heading => not heading.is_empty() and column_under(heading) is none)
-  reader.rename_columns(heading => column_under(heading) else "{heading}")
+  saved = sheet.read(text, ["name", "frequency", "pollination"], ["target", "plant_space"])
   var collections = List<Collection>(), names = Set<Text>()
-  while reader.next() {
-    if reader.row.all(cell => cell.is_blank()) { continue }  // Spreadsheets save such rows.
-    row = reader.decode<Row>(options)
-    if names.has(row.name) { fail ListError.repeated_name(reader.line, row.name) }
-    names.add(row.name)
-    collections.push(Collection {
-      name: row.name,
-      frequency: row.frequency,
-      pollination: row.pollination,
-      target: row.target else usual_target,
-      plant_space: row.plant_space else 1,
-    })
+  for row in saved.rows {
+    collection = read_row(row, usual_target)
+    if names.has(collection.name) { fail ListError.repeated_name(row.line, collection.name) }
+    names.add(collection.name)
+    collections.push(collection)
   }
 
   if collections.is_empty() { fail ListError.no_collections }
-  Listing { collections, ignored_headings }
+  Listing { collections, ignored_headings: saved.ignored_headings }
 }

@@ -1,3 +1,5 @@
+import csv
+
 const usual = Target { chance: 50_000 }
 const header = "name,frequency,pollination,target,plant_space\n"
 
@@ -93,6 +95,15 @@ expect refusal(header) == "it lists no collections"
 expect refusal("") == "it lists no collections"
 expect refusal("name,pollination\nA,self\n").contains("frequency")
 expect refusal("name,frequency,pollination,target,Target\nA,5%,self,1%,9%\n") != "accepted"
+
+expect refusal("name;frequency;pollination\nA;5%;self\n")
+  == "there's no name column among 'name;frequency;pollination'"
+
+test "a row with too few or too many cells is refused, on a line that counts blank rows" {
+  row = each("A,5%,self,1%", "A,5%,self,,2,5")
+  expect refusal(",,\n{header}\n{row}\n")
+    == "a row has a different number of cells than the header, on line 4"
+}
 
 test "damaged input never panics" (position: u16, new_byte: u8?) {
   var input = copy "{header}\"A, b\",1/30,self,2.5%,0.25\n".bytes

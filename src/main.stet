@@ -7,6 +7,7 @@ import ./plan
 import ./plot { Frequency, Harvest, Plants, Plot, Pollination }
 import ./report
 import ./scheme { Scheme }
+import ./sheet
 
 // Works out the chance that regrowing a seed collection loses a rare gene variant.
 type Command =
@@ -69,7 +70,7 @@ fn warn_of_ignored(file: cli.File, headings: [Text]) {
   if headings.is_empty() { return }
   columns = if headings.size == 1 { "column" } else { "columns" }
   io.print_error(
-    "regrow: {file}: ignored the {columns} '{headings.join("', '")}'. "
+    "regrow: {file}: ignored the {columns} {sheet.quoted(headings)}. "
       + "Only name, frequency, pollination, target and plant_space are read."
   )
 }
