@@ -91,6 +91,12 @@ test "a wrong cell is refused by its line and column" {
 expect refusal("{header}A,5%,self,,\nA,1%,cross,,\n")
   == "line 3: there's already a collection called A"
 
+test "a name that looks just like an earlier one is refused" {
+  again = each("Maíz azul\u{a0}", "Maíz\u{a0}azul", "Mai\u{301}z azul")
+  expect refusal("{header}Maíz azul,5%,cross,,\n{again},5%,cross,,\n")
+    .starts_with("line 3: there's already a collection called")
+}
+
 expect refusal(header) == "it lists no collections"
 expect refusal("") == "it lists no collections"
 expect refusal("name,pollination\nA,self\n").contains("frequency")
