@@ -97,6 +97,33 @@ test "a name that looks just like an earlier one is refused" {
     .starts_with("line 3: there's already a collection called")
 }
 
+type Pick = Int where 0 <= it <= 3
+
+// Each word has other spellings that look the same, and each looks unlike the other words.
+const spellings: List<List<Text>> = [
+  ["Maíz", "Mai\u{301}z", "Ma\u{ad}íz", "Mai\u{200b}\u{301}z"],
+  ["Maiz", "Maiz\u{200b}", "\u{feff}Maiz", "M\u{2060}aiz"],
+  ["Wx", " Wx", "Wx\u{a0}", "\u{3000}Wx"],
+  ["wx", "wx\t", "wx \u{200e}", "\nwx"],
+]
+
+data TypedName { words: [Pick; 2], spellings: [Pick; 2], gap: Pick }
+
+fn TypedName.cell(self) -> Text {
+  words = [0, 1].map(at => spellings[@words[at]][@spellings[at]])
+  "\"{words.join([" ", "  ", "\u{a0}", "\r\n"][@gap])}\""
+}
+
+test "two names are refused just when they look alike" (first: TypedName, other: TypedName) {
+  second = each(other, TypedName { ..other, words: first.words })
+  outcome = refusal("{header}{first.cell()},5%,self,,\n{second.cell()},1%,cross,,\n")
+  if first.words == second.words {
+    expect outcome.contains("there's already a collection called")
+  } else {
+    expect outcome == "accepted"
+  }
+}
+
 expect refusal(header) == "it lists no collections"
 expect refusal("") == "it lists no collections"
 expect refusal("name,pollination\nA,self\n").contains("frequency")
