@@ -34,5 +34,7 @@
 - A frequency of 0 or 1 is refused, as is a target of 0 or one that isn't a multiple of 0.0001%.
 - A frequency has at most 18 decimal places, and a space at most 4.
 - A heading's case, spacing, hyphens, underscores and invisible characters don't matter.
+- Two names are the same if they differ only in spacing, invisible characters or how an accent is
+  saved. Case counts, since `Wx` and `wx` are different variants.
 - Blank rows are ignored, and the first other row has the headings. Every later one needs a cell for
   each heading. A file with no collections is refused.

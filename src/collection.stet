@@ -61,14 +61,14 @@ fn read_row(row: Row, usual_target: Target) -> Collection {
 // The curator has to be told of `ignored_headings`, since one may be meant for an optional column.
 pub data Listing { collections: List<Collection>, ignored_headings: List<Text> }
 
-// Names have to differ, since the plan tells by name which collections miss their targets.
+// Names have to look different, since the plan tells by name which collections miss their targets.
 pub fn read_list(text: Str, usual_target: Target) -> Listing {
   saved = sheet.read(text, ["name", "frequency", "pollination"], ["target", "plant_space"])
   var collections = List<Collection>(), names = Set<Text>()
   for row in saved.rows {
     collection = read_row(row, usual_target)
-    if names.has(collection.name) { fail ListError.repeated_name(row.line, collection.name) }
-    names.add(collection.name)
+    name = sheet.visible(collection.name)
+    if not names.add(name) { fail ListError.repeated_name(row.line, name) }
     collections.push(collection)
   }
 

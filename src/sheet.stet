@@ -22,9 +22,10 @@ pub SheetError is Shown {
 
 pub fn quoted(headings: [Text]) -> Text { headings.map(heading => "'{heading}'").join(", ") }
 
-// What a person sees of a cell, with one space between words.
-fn visible(cell: Str) -> Text {
-  unicode.words(unicode.split_where(cell, c => unicode.is_default_ignorable(c)).join("")).join(" ")
+// What a person sees of a cell, with one space between words and one spelling of each accent.
+pub fn visible(cell: Str) -> Text {
+  shown = unicode.split_where(cell, c => unicode.is_default_ignorable(c)).join("")
+  unicode.nfc(unicode.words(shown).join(" "))
 }
 
 fn letters(heading: Str) -> Text {
