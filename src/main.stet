@@ -69,10 +69,9 @@ fn print(text: Str, exit_code: u8 = succeeded) -> u8 {
 fn warn_of_ignored(file: cli.File, headings: [Text]) {
   if headings.is_empty() { return }
   columns = if headings.size == 1 { "column" } else { "columns" }
-  io.print_error(
-    "regrow: {file}: ignored the {columns} {sheet.quoted(headings)}. "
-      + "Only name, frequency, pollination, target and plant_space are read."
-  )
+  listed = system.unquoted_line("the {columns} {sheet.quoted(headings)}")
+  known: LogLine = "name, frequency, pollination, target and plant_space"
+  Log.line("regrow: {file}: ignored {listed}. Only {known} are read.")
 }
 
 fn run_plan(file: cli.File, field: Field) -> u8 {

@@ -193,6 +193,14 @@ test "plan says which columns it ignored" with scenarios {
   })
 }
 
+test "each is named once, and can't send the terminal a color code" with scenarios {
+  with_tool(() => {
+    write_file("a.csv", "name,frequency,pollination,Notes,,Notes,\u{1b}[8m\nTeff,5%,self,,,,")
+    expect run_command("plan a.csv --space 100").stderr
+      .starts_with(`regrow: a.csv: ignored the columns 'Notes', '\x1b[8m'. Only`)
+  })
+}
+
 table Stray | text: Str  | is_spacing: Bool {
   space     | " "        | true
   tab       | "\t"       | true
