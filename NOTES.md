@@ -4,7 +4,21 @@
 - **Who is "most vulnerable"?** Taken as the collection with the highest chance of loss among those
   that miss their target. So a very rare variant can take most of a small field and leave others
   short, where giving up on it would have let them meet their targets. The plan never gives up on a
-  collection by itself. The curator can, by loosening its target.
+  collection by itself. The curator can, by loosening its target. For instance, the example list
+  meets every target in a field of 100. Add a pure line at 0.01% with a plant_space of 0.05, and it
+  takes 96.1 of that field, while all six collections are left with a risk of about 80%.
+- **Should a heading such as `Plant space (m2)` or `Target (%)` be refused?** Taken as no, since
+  `Target trait` may really be another column. It's ignored with a warning, and the plan and the
+  exit code are those for a file without it.
+- **Should a blank plant_space be refused when other rows have one?** Taken as no, so it's 1. If
+  the others are in cm², such as 2500, that collection is given almost no room, with no warning.
+- **Should a target of `1` be refused?** Taken as no, so it's 100%, just as `0.5` is 50%. A curator
+  who meant 1% gets no plants for that collection, and is told that it meets its target.
+- **Should a cell with a line break be refused?** Taken as no, since spreadsheets save notes that
+  way. But in a file that's typed by hand, two ditto marks (`"`) in an ignored column make one such
+  cell, and the rows after the first mark, up to the second, are left out of the plan.
+- **Are plans for dozens of regrowings needed?** "Several" is taken as about ten at most. README.md
+  has the times, which run to minutes past that.
 - **When is a variant lost?** Taken as when none of the seeds drawn for the next planting carries it.
   That judges both harvests by the same number of seeds, but a large pooled harvest may still hold a
   variant that this counts as lost.
@@ -14,7 +28,8 @@
 - **May a large plot's last digit be too high?** Taken as yes, by 0.0001% at most, as README.md
   describes, since exact fractions could take hours. It's the one exception to rules 4, 6 and 7, and
   to a chance that's exactly at the target meeting it. It never hides a miss, but it could name a
-  collection that only just meets its target.
+  collection that only just meets its target. It does for 101 pure lines at 0.029225153539039072
+  and a target of 5%, where it asks for one more plant.
 
 ## Rules that must always hold
 1. A lost variant never reappears.
@@ -32,7 +47,7 @@
 - A collection with no plants has a 100% chance of loss. A target of 100% therefore gets it none.
 - A chance that's exactly at the target meets it.
 - A frequency of 0 or 1 is refused, as is a target of 0 or one that isn't a multiple of 0.0001%.
-- A frequency has at most 18 decimal places, and a space at most 4.
+- A frequency has at most 18 decimal places, and a space at most 4. A space may have an exponent.
 - A heading's case, spacing, hyphens, underscores and invisible characters don't matter.
 - Two names are the same if they differ only in spacing, invisible characters or how an accent is
   saved. Case counts, since `Wx` and `wx` are different variants.
