@@ -245,6 +245,30 @@ test "plan refuses wrong input" with scenarios {
   })
 }
 
+fn plan_for(text: Str, options: Str) -> CommandResult {
+  write_file("mine.csv", text)
+  run_command("plan mine.csv {options}")
+}
+
+fn is_refusal(outcome: CommandResult, phrases: [Text]) -> Bool {
+  outcome.exit_code == 2
+    and outcome.stdout == ""
+    and phrases.all(phrase => outcome.stderr.contains(phrase))
+}
+
+test "ditto marks that would join two collections are refused" with scenarios {
+  text = """
+    name,origin,frequency,pollination
+    Barley,Peru,5%,self
+    Bean,",10%,self
+    Pea,",2%,self
+    Lentil,Chile,20%,self
+    """
+  with_tool(() => {
+    expect is_refusal(plan_for(text, "--space 300"), ["line 3", "quotation marks"])
+  })
+}
+
 test "a wrong option is refused by name" with scenarios {
   command = each("compare", "counts")
   (arguments, message) = each(
