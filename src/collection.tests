@@ -71,6 +71,37 @@ test "no blank rows or other columns change what's read" (clutter: List<Clutter>
   expect read_list(cluttered, usual).collections == read_list(plain, usual).collections
 }
 
+table Remark | typed: Str                         | is_stray: Bool {
+  plain      | "Peru"                             | false
+  ditto      | `"`                                | true
+  unclosed   | `"tall`                            | true
+  inches     | `6"`                               | true
+  long_note  | "\"Self-fertile,\nor a cross?\n\"" | false
+}
+
+const pollinations: List<Text> = ["self", "cross", " Self\t", `"CROSS"`]
+
+// Six rows are enough for two pairs of marks, with rows between and around them.
+test "wherever quotation marks stray, each collection is read as typed or the list is refused" (
+  typed: [(Remark, Pick); 6],
+) {
+  remark_at = each(0..=3)
+  line_end = each("\n", "\r\n")
+  var rows: List<List<Text>> = [["name", "frequency", "pollination"]]
+  for at, (_, pick) in typed { rows.push(["c{at}", "{at + 1}%", pollinations[pick]]) }
+  for at, edit row in rows {
+    row.insert(remark_at, if at == 0 { "notes" } else { typed[at - 1].0.typed })
+  }
+
+  listing = read_list(rows.map(row => row.join(",")).join(line_end), usual) catch _ {
+    expect typed.any(((remark, _)) => remark.is_stray)
+    return
+  }
+
+  expect listing.collections.map(collection => "{collection.name} {collection.frequency}")
+    == List.filled_by(typed.size, at => "c{at} {at + 1}%")
+}
+
 test "a wrong cell is refused by its line and column" {
   (row, column) = each(
     (" ,5%,self,,", "name"),
