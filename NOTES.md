@@ -1,6 +1,8 @@
 # Notes
 
 ## Open questions
+- **Do a cell's own quotation marks stop a piece from reading as `self` or `cross`?** Taken as no, so
+  that `Pea,",2%,"self"` is caught. A note whose last line is `cross"` then gives a pollination too.
 - **Who is "most vulnerable"?** Taken as the collection with the highest chance of loss among those
   that miss their target. So a very rare variant can take most of a small field and leave others
   short, where giving up on it would have let them meet their targets. The plan never gives up on a
@@ -14,9 +16,6 @@
   the others are in cm², such as 2500, that collection is given almost no room, with no warning.
 - **Should a target of `1` be refused?** Taken as no, so it's 100%, just as `0.5` is 50%. A curator
   who meant 1% gets no plants for that collection, and is told that it meets its target.
-- **Should a cell with a line break be refused?** Taken as no, since spreadsheets save notes that
-  way. But in a file that's typed by hand, two ditto marks (`"`) in an ignored column make one such
-  cell, and the rows after the first mark, up to the second, are left out of the plan.
 - **Are plans for dozens of regrowings needed?** "Several" is taken as about ten at most. README.md
   has the times, which run to minutes past that.
 - **When is a variant lost?** Taken as when none of the seeds drawn for the next planting carries it.
@@ -39,6 +38,7 @@
 5. The plan never exceeds the field space.
 6. The plan names every collection that misses its target, and no other.
 7. No other sharing of the field leaves the worst-off collection that misses its target safer.
+8. Two lines that each give a pollination are never read as one collection.
 
 ## Other rules
 - A tie in risk, as shown, goes to the collection with the fewest plants, and then to the first listed.

@@ -41,6 +41,11 @@ pub ListError is Shown {
   }
 }
 
+const required_columns: List<Text> = ["name", "frequency", "pollination"]
+const optional_columns: List<Text> = ["target", "plant_space"]
+
+fn is_pollination(cell: Str) -> Bool { Pollination.read(cell) is not none }
+
 fn read_plant_space(row: Row) -> PlantSpace? {
   amount = Amount.read(try row.get("plant_space"))
     else fail row.error("plant_space", "must be a number with at most 4 decimal places")
@@ -63,7 +68,7 @@ pub data Listing { collections: List<Collection>, ignored_headings: List<Text> }
 
 // Names have to look different, since the plan tells by name which collections miss their targets.
 pub fn read_list(text: Str, usual_target: Target) -> Listing {
-  saved = sheet.read(text, ["name", "frequency", "pollination"], ["target", "plant_space"])
+  saved = sheet.read(text, required_columns, optional_columns, is_pollination)
   var collections = List<Collection>(), names = Set<Text>()
   for row in saved.rows {
     collection = read_row(row, usual_target)

@@ -102,6 +102,29 @@ test "wherever quotation marks stray, each collection is read as typed or the li
     == List.filled_by(typed.size, at => "c{at} {at + 1}%")
 }
 
+const with_notes = "name,notes,frequency,pollination\n"
+
+test "joined rows are refused by the line on which they start" {
+  joined = each(
+    "B,\",5%,self\nC,\",2%,self",
+    "B,\",5%,self\r\n\r\nC,,1%,cross\r\nD,\",2%,",
+    "B,\",5%,self\rC,\",2%,self",
+    "B,\",5%, SELF\u{a0}\nC,\",2%,\"Cross\"",
+    "\",,5%,self\nC,\",2%,self",
+    "B,\"It may be\ncross\nin Peru\",5%,self",
+  )
+  message = refusal("{with_notes}\nA,\"two\nlines\",5%,self\n{joined}\n")
+  expect message.contains("starts on line 5 ") and message.contains("quotation marks")
+}
+
+expect refusal("name,frequency,pollination,\"\nA,5%,self,\nB,5%,self,\"\nC,5%,self,\n")
+  .contains("starts on line 1 ")
+
+test "a row is accepted if only one of its lines gives a pollination" {
+  note = each("Peru,\n1984", "self-fertile,\nor a cross\n", "self, cross", "Either:\nself, cross")
+  expect refusal("{with_notes}A,\"{note}\",5%,self\n") == "accepted"
+}
+
 test "a wrong cell is refused by its line and column" {
   (row, column) = each(
     (" ,5%,self,,", "name"),

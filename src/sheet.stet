@@ -6,6 +6,7 @@ import unicode
 pub type SheetError =
   | repeated_column(column: Text)
   | missing_column(column: Text, headings: List<Text>)
+  | joined_rows(line: Size)
   | wrong_width(line: Size)
   | bad_cell(line: Size, column: Text, misfit: Text)
 
@@ -14,6 +15,8 @@ pub SheetError is Shown {
     match self {
       :repeated_column(column) => "there are two {column} columns"
       :missing_column(column, headings) => "there's no {column} column among {quoted(headings)}"
+      :joined_rows(line) => "the row that starts on line {line} looks like several rows, joined by "
+        + "quotation marks. Remove any ditto or other stray marks, or put a long note on one line"
       :wrong_width(line) => "a row has a different number of cells than the header, on line {line}"
       :bad_cell(line, column, misfit) => "{column}: {misfit}, on line {line}"
     }
@@ -50,18 +53,30 @@ pub fn Row.required<T: FromText>(self, column: Str) -> T {
 
 pub data Sheet { rows: List<Row> = [], ignored_headings: List<Text> = [] }
 
-fn next_filled_row(edit reader: csv.Reader) -> Bool {
+const line_ends = ascii_set("\r\n")
+
+// To CSV, all that's between two stray quotation marks is one cell, even if it holds whole rows.
+fn joins_rows(cells: [Text], marks_a_row: fn(Str) -> Bool) -> Bool {
+  typed = cells.join(",")
+  lines = typed.split_in(line_ends)
+  lines.size > 1
+    and lines.count(line => line.split(',').any(piece => marks_a_row(visible(piece)))) > 1
+}
+
+fn next_filled_row(edit reader: csv.Reader, marks_a_row: fn(Str) -> Bool) -> Bool {
   while reader.next() {
+    if joins_rows(reader.row, marks_a_row) { fail SheetError.joined_rows(reader.line) }
     if reader.row.any(cell => not visible(cell).is_empty()) { return true }
   }
 
   false
 }
 
-// The first row that isn't blank has the headings.
-pub fn read(text: Str, required: [Text], optional: [Text]) -> Sheet {
+// The first row that isn't blank has the headings. `marks_a_row` knows a cell that every later row
+// has, and that a line of a note seldom does.
+pub fn read(text: Str, required: [Text], optional: [Text], marks_a_row: fn(Str) -> Bool) -> Sheet {
   var reader = csv.reader(text, ','), sheet = Sheet {}
-  if not next_filled_row(edit reader) { return sheet }
+  if not next_filled_row(edit reader, marks_a_row) { return sheet }
 
   headings = reader.row.map(heading => visible(heading))
   wanted = required + optional
@@ -79,7 +94,7 @@ pub fn read(text: Str, required: [Text], optional: [Text]) -> Sheet {
     if not positions.has(column) { fail SheetError.missing_column(column, headings) }
   }
 
-  while next_filled_row(edit reader) {
+  while next_filled_row(edit reader, marks_a_row) {
     // A stray comma, as in 2,5, would otherwise shift or cut a number.
     if reader.row.size != headings.size { fail SheetError.wrong_width(reader.line) }
     var cells = Map<Text, Text>()
