@@ -269,6 +269,13 @@ test "ditto marks that would join two collections are refused" with scenarios {
   })
 }
 
+test "a forgotten plant space is refused" with scenarios {
+  text = "name,frequency,pollination,plant_space\nBean,5%,self,\nMaize,5%,cross,2500\n"
+  with_tool(() => {
+    expect is_refusal(plan_for(text, "--space 225100"), ["line 2", "plant_space"])
+  })
+}
+
 test "a wrong option is refused by name" with scenarios {
   command = each("compare", "counts")
   (arguments, message) = each(
