@@ -66,17 +66,43 @@ fn read_row(row: Row, usual_target: Target) -> Collection {
 // The curator has to be told of `ignored_headings`, since one may be meant for an optional column.
 pub data Listing { collections: List<Collection>, ignored_headings: List<Text> }
 
+spec fn is_given(space: Amount, row: Row) -> Bool {
+  row.get("plant_space") is some(cell) and Amount.read(cell) == space
+}
+
+spec fn is_assumed(space: Amount, row: Row) -> Bool {
+  row.get("plant_space") is none and space == 1
+}
+
 // Names have to look different, since the plan tells by name which collections miss their targets.
-pub fn read_list(text: Str, usual_target: Target) -> Listing {
-  saved = sheet.read(text, required_columns, optional_columns, is_pollination)
+fn read_rows(rows: [Row], usual_target: Target) -> List<Collection> {
+  claim if succeeds { result.size == rows.size }
+
+  // Either every plant space is the one that the curator gave, or none was given and all are 1.
+  claim if succeeds {
+    (every at, row in rows { is_given(result[at].plant_space, row) })
+      or (every at, row in rows { is_assumed(result[at].plant_space, row) })
+  }
+
   var collections = List<Collection>(), names = Set<Text>()
-  for row in saved.rows {
+  for done, row in rows {
+    invariant collections.size == done
+    invariant every at, each in collections {
+      is_given(each.plant_space, rows[at]) or is_assumed(each.plant_space, rows[at])
+    }
+
     collection = read_row(row, usual_target)
     name = sheet.visible(collection.name)
     if not names.add(name) { fail ListError.repeated_name(row.line, name) }
     collections.push(collection)
   }
 
+  collections
+}
+
+pub fn read_list(text: Str, usual_target: Target) -> Listing {
+  saved = sheet.read(text, required_columns, optional_columns, is_pollination)
+  collections = read_rows(saved.rows, usual_target)
   if collections.is_empty() { fail ListError.no_collections }
   Listing { collections, ignored_headings: saved.ignored_headings }
 }
