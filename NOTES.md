@@ -12,8 +12,6 @@
 - **Should a heading such as `Plant space (m2)` or `Target (%)` be refused?** Taken as no, since
   `Target trait` may really be another column. It's ignored with a warning, and the plan and the
   exit code are those for a file without it.
-- **Should a blank plant_space be refused when other rows have one?** Taken as no, so it's 1. If
-  the others are in cm², such as 2500, that collection is given almost no room, with no warning.
 - **Should a target of `1` be refused?** Taken as no, so it's 100%, just as `0.5` is 50%. A curator
   who meant 1% gets no plants for that collection, and is told that it meets its target.
 - **Are plans for dozens of regrowings needed?** "Several" is taken as about ten at most. README.md
@@ -39,6 +37,7 @@
 6. The plan names every collection that misses its target, and no other.
 7. No other sharing of the field leaves the worst-off collection that misses its target safer.
 8. Two lines that each give a pollination are never read as one collection.
+9. A plan never mixes plant spaces that I gave with ones that it assumed.
 
 ## Other rules
 - A tie in risk, as shown, goes to the collection with the fewest plants, and then to the first listed.

@@ -97,6 +97,15 @@ fn read_rows(rows: [Row], usual_target: Target) -> List<Collection> {
     collections.push(collection)
   }
 
+  // Beside spaces in the curator's own unit, an assumed 1 could be far too little.
+  if rows.any(row => row.get("plant_space") is not none) {
+    for row in rows {
+      if row.get("plant_space") is none {
+        fail row.error("plant_space", "can't be blank when another collection has one")
+      }
+    }
+  }
+
   collections
 }
 

@@ -49,7 +49,7 @@ type Filler = Int where 0 <= it <= 3
 type Clutter = blank_row(at: u8, Width, Filler) | other_column(at: u8, Filler)
 
 test "no blank rows or other columns change what's read" (clutter: List<Clutter>) {
-  plain = "{header}Teff,1/30,self,1%,0.5\nRye,2%,cross,,"
+  plain = "{header}Teff,1/30,self,1%,0.5\nRye,2%,cross,,2"
   var rows = csv.rows(plain, ',')
   for item in clutter {
     if item is :other_column(at, filler) {
@@ -123,6 +123,19 @@ expect refusal("name,frequency,pollination,\"\nA,5%,self,\nB,5%,self,\"\nC,5%,se
 test "a row is accepted if only one of its lines gives a pollination" {
   note = each("Peru,\n1984", "self-fertile,\nor a cross\n", "self, cross", "Either:\nself, cross")
   expect refusal("{with_notes}A,\"{note}\",5%,self\n") == "accepted"
+}
+
+test "a blank plant space is refused just when another is filled, by the first such line" {
+  spaces: List<Text> = [each("", "2500"), each("\u{a0}", "1"), each(" ", "0.5")]
+  outcome =
+    refusal("{header}A,5%,self,1%,{spaces[0]}\nB,5%,self,,{spaces[1]}\nC,5%,self,,{spaces[2]}")
+  if spaces.find_where(space => space.to_float() is none) is some(at)
+      and spaces.any(space => space.to_float() is not none) {
+    expect outcome
+      == "plant_space: can't be blank when another collection has one, on line {at + 2}"
+  } else {
+    expect outcome == "accepted"
+  }
 }
 
 test "a wrong cell is refused by its line and column" {

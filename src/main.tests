@@ -6,7 +6,7 @@ import ./percent
 const list = """
   name,frequency,pollination,target,plant_space
   Barley,50%,self,25%,0.5
-  Bean,20%,self,,
+  Bean,20%,self,,1
   """
 
 fn with_tool(scene: fn()) {
