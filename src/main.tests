@@ -276,6 +276,17 @@ test "a forgotten plant space is refused" with scenarios {
   })
 }
 
+test "a heading with a unit is refused, with both ways to correct it" with scenarios {
+  text = "name,frequency,pollination,Plant space (m2)\nBarley,5%,self,4\n"
+  with_tool(() => {
+    expect is_refusal(plan_for(text, "--space 100"), [
+      "'Plant space (m2)'",
+      "rename",
+      "add a plant_space column, which may be blank",
+    ])
+  })
+}
+
 test "a wrong option is refused by name" with scenarios {
   command = each("compare", "counts")
   (arguments, message) = each(
