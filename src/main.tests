@@ -213,16 +213,23 @@ table Stray | text: Str  | is_spacing: Bool {
   accent    | "é"        | false
 }
 
-test "whatever its heading, a column is either read or said to be ignored" (
+test "whatever its heading, a column is read, or refused if it comes close, or said to be ignored" (
   strays: List<(Stray, u8)>,
 ) with scenarios {
-  (column, cell) = each(("Plant_space", "4"), ("TARGET", "1%"))
-  var letters = column.char_list().map(letter => "{letter}")
-  for (stray, at) in strays { letters.insert(Int(at) % (letters.size + 1), stray.text) }
+  (column, stem, cell) = each(("Plant_space", "spac", "4"), ("TARGET", "target", "1%"))
+  var letters = column.char_list().map(letter => ("{letter}", false))
+  for (stray, at) in strays {
+    letters.insert(Int(at) % (letters.size + 1), (stray.text, stray.is_spacing))
+  }
+
+  heading = letters.map(letter => letter.0).join("")
+  unspaced = letters.filter(letter => not letter.1).map(letter => letter.0).join("")
   with_tool(() => {
-    outcome = plan_with_column(letters.join(""), cell)
-    if strays.all(((stray, _)) => stray.is_spacing) {
+    outcome = plan_with_column(heading, cell)
+    if unspaced == column {
       expect outcome == plan_with_column(column.lower_ascii(), cell)
+    } else if unspaced.lower_ascii().contains(stem) {
+      expect is_refusal(outcome, ["no {column.lower_ascii()} column", sheet.visible(heading)])
     } else {
       expect outcome.stderr.contains("ignored the column")
       expect outcome.stdout == plan_with_column("notes", cell).stdout
