@@ -9,9 +9,6 @@
   collection by itself. The curator can, by loosening its target. For instance, the example list
   meets every target in a field of 100. Add a pure line at 0.01% with a plant_space of 0.05, and it
   takes 96.1 of that field, while all six collections are left with a risk of about 80%.
-- **Should a heading such as `Plant space (m2)` or `Target (%)` be refused?** Taken as no, since
-  `Target trait` may really be another column. It's ignored with a warning, and the plan and the
-  exit code are those for a file without it.
 - **Should a target of `1` be refused?** Taken as no, so it's 100%, just as `0.5` is 50%. A curator
   who meant 1% gets no plants for that collection, and is told that it meets its target.
 - **Are plans for dozens of regrowings needed?** "Several" is taken as about ten at most. README.md
@@ -47,7 +44,8 @@
 - A chance that's exactly at the target meets it.
 - A frequency of 0 or 1 is refused, as is a target of 0 or one that isn't a multiple of 0.0001%.
 - A frequency has at most 18 decimal places, and a space at most 4. A space may have an exponent.
-- A heading's case, spacing, hyphens, underscores and invisible characters don't matter.
+- A heading's case, spacing, hyphens, underscores and invisible characters don't matter. So
+  `Seeds packed` contains `spac`, and is refused in a list with no plant_space column.
 - Two names are the same if they differ only in spacing, invisible characters or how an accent is
   saved. Case counts, since `Wx` and `wx` are different variants.
 - Blank rows are ignored, and the first other row has the headings. Every later one needs a cell for

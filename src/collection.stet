@@ -1,7 +1,7 @@
 // The curator's list of collections, and reading it from CSV.
 import ./percent { Millionths }
 import ./plot { Frequency, Pollination }
-import ./sheet { Row }
+import ./sheet { OptionalColumn, Row }
 
 // The highest chance of loss that the curator accepts. No number of plants could meet 0.
 pub data Target { chance: Millionths } where chance > 0
@@ -42,7 +42,11 @@ pub ListError is Shown {
 }
 
 const required_columns: List<Text> = ["name", "frequency", "pollination"]
-const optional_columns: List<Text> = ["target", "plant_space"]
+
+const optional_columns: List<OptionalColumn> = [
+  OptionalColumn { name: "target", stem: "target" },
+  OptionalColumn { name: "plant_space", stem: "spac" },
+]
 
 fn is_pollination(cell: Str) -> Bool { Pollination.read(cell) is not none }
 

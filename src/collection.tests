@@ -199,6 +199,13 @@ expect refusal("name,frequency,pollination,target,Target\nA,5%,self,1%,9%\n") !=
 expect refusal("name;frequency;pollination\nA;5%;self\n")
   == "there's no name column among 'name;frequency;pollination'"
 
+test "one optional column doesn't excuse headings like the other, and each of those is named" {
+  expect refusal("name,frequency,pollination,target,Row spacing,Notes,Space (m2)\nA,5%,self,,,,4")
+    .starts_with("there's no plant_space column, but 'Row spacing', 'Space (m2)' may")
+  expect refusal("name,frequency,pollination,plant_space,Row spacing,Target (%)\nA,5%,self,,,1")
+    .starts_with("there's no target column, but 'Target (%)' may")
+}
+
 test "a row with too few or too many cells is refused, on a line that counts blank rows" {
   row = each("A,5%,self,1%", "A,5%,self,,2,5")
   expect refusal(",,\n{header}\n{row}\n")

@@ -185,7 +185,7 @@ test "only 25 plants of size 4 fit, however their heading is spaced" with scenar
 }
 
 test "plan says which columns it ignored" with scenarios {
-  (heading, cell) = each(("Plant space (m2)", "4"), ("Target (%)", "1"))
+  (heading, cell) = each(("Area (m2)", "4"), ("targte", "1"))
   with_tool(() => {
     expect plan_with_column(heading, cell).stderr
       == "regrow: teff.csv: ignored the column '{heading}'. "
@@ -291,6 +291,36 @@ test "a heading with a unit is refused, with both ways to correct it" with scena
       "rename",
       "add a plant_space column, which may be blank",
     ])
+  })
+}
+
+test "long notes, blank columns and headings like those that are there still give a plan"
+    with scenarios {
+  text = """
+    notes,name,frequency,pollination,target,Target trait,plant_space,Row spacing
+    "From Peru,
+    in 1984",Barley,5%,self,0.5,rust,,wide
+    ,Bean,10%,self,,drought,,wide
+    ,Pea,2%,self,100%,,,
+    ,Lentil,20%,self,1%,,,
+    """
+  expected = """
+    Plan for 5 regrowings with one seed per plant
+    Space: 64 planted and 36 spare, of 100
+
+    collection  pollination  frequency  plants  space  loss pooled  loss one seed  target
+    Barley      self                5%      14     14     81.3077%       48.7675%     50%
+    Bean        self               10%      29     29     43.2173%        4.7102%      5%
+    Pea         self                2%       0      0    100.0000%      100.0000%    100%
+    Lentil      self               20%      21     21     27.6426%        0.9224%      1%
+
+    Every collection meets its target.
+
+    """
+  with_tool(() => {
+    outcome = plan_for(text, "--space 100")
+    expect outcome.exit_code == 0 and outcome.stdout == expected
+    expect outcome.stderr.contains("ignored the columns 'notes', 'Target trait', 'Row spacing'.")
   })
 }
 

@@ -6,6 +6,7 @@ import unicode
 pub type SheetError =
   | repeated_column(column: Text)
   | missing_column(column: Text, headings: List<Text>)
+  | unclear_column(column: Text, headings: List<Text>)
   | joined_rows(line: Size)
   | wrong_width(line: Size)
   | bad_cell(line: Size, column: Text, misfit: Text)
@@ -15,6 +16,9 @@ pub SheetError is Shown {
     match self {
       :repeated_column(column) => "there are two {column} columns"
       :missing_column(column, headings) => "there's no {column} column among {quoted(headings)}"
+      :unclear_column(column, headings) =>
+        "there's no {column} column, but {quoted(headings)} may be "
+          + "meant for it: rename that heading, or add a {column} column, which may be blank"
       :joined_rows(line) => "the row that starts on line {line} looks like several rows, joined by "
         + "quotation marks. Remove any ditto or other stray marks, or put a long note on one line"
       :wrong_width(line) => "a row has a different number of cells than the header, on line {line}"
@@ -51,6 +55,9 @@ pub fn Row.required<T: FromText>(self, column: Str) -> T {
   @optional<T>(column) else fail @error(column, T.misfit)
 }
 
+// If this column is missing, a heading that contains `stem` may have been meant for it.
+pub data OptionalColumn { name: Text, stem: Text }
+
 pub data Sheet { rows: List<Row> = [], ignored_headings: List<Text> = [] }
 
 const line_ends = ascii_set("\r\n")
@@ -74,12 +81,17 @@ fn next_filled_row(edit reader: csv.Reader, marks_a_row: fn(Str) -> Bool) -> Boo
 
 // The first row that isn't blank has the headings. `marks_a_row` knows a cell that every later row
 // has, and that a line of a note seldom does.
-pub fn read(text: Str, required: [Text], optional: [Text], marks_a_row: fn(Str) -> Bool) -> Sheet {
+pub fn read(
+  text: Str,
+  required: [Text],
+  optional: [OptionalColumn],
+  marks_a_row: fn(Str) -> Bool,
+) -> Sheet {
   var reader = csv.reader(text, ','), sheet = Sheet {}
   if not next_filled_row(edit reader, marks_a_row) { return sheet }
 
   headings = reader.row.map(heading => visible(heading))
-  wanted = required + optional
+  wanted = required + optional.map(column => column.name)
   var positions = Map<Text, Size>()
   for at, heading in headings {
     if wanted.first_where(column => letters(column) == letters(heading)) is some(column) {
@@ -92,6 +104,12 @@ pub fn read(text: Str, required: [Text], optional: [Text], marks_a_row: fn(Str) 
 
   for column in required {
     if not positions.has(column) { fail SheetError.missing_column(column, headings) }
+  }
+
+  for column in optional {
+    if positions.has(column.name) { continue }
+    alike = sheet.ignored_headings.filter(heading => letters(heading).contains(column.stem))
+    if not alike.is_empty() { fail SheetError.unclear_column(column.name, alike) }
   }
 
   while next_filled_row(edit reader, marks_a_row) {
