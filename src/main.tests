@@ -294,6 +294,16 @@ test "a heading with a unit is refused, with both ways to correct it" with scena
   })
 }
 
+test "a target of 1 is refused, in the list or as an option" with scenarios {
+  (text, options) = each(
+    ("name,frequency,pollination,target\nBarley,5%,self,1\nBean,10%,self,5%\n", "--space 200"),
+    ("name,frequency,pollination\nBarley,5%,self\n", "--space 200 --target 1.0"),
+  )
+  with_tool(() => {
+    expect is_refusal(plan_for(text, options), ["write 1% or 100%"])
+  })
+}
+
 test "long notes, blank columns and headings like those that are there still give a plan"
     with scenarios {
   text = """
