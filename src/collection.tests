@@ -102,6 +102,25 @@ test "wherever quotation marks stray, each collection is read as typed or the li
     == List.filled_by(typed.size, at => "c{at} {at + 1}%")
 }
 
+type Whole = Int where 0 <= it <= 100
+
+test "a whole percentage is read as one with its sign, and is refused without it" (
+  percentage: Whole,
+  leading_zeros: Filler,
+) {
+  number = "0".repeat(leading_zeros) + "{percentage}" + each("", ".", ".0", ".0000000")
+  expect Target.read(number) is none
+  if percentage > 0 {
+    expect Target.read("{number}%") == Target { chance: percentage * 10_000 }
+  }
+}
+
+test "a decimal below one and any fraction are read as they're written" {
+  (written, chance) =
+    each(("0.5", 500_000), (".999999", 999_999), ("1/1", 1_000_000), ("3/3", 1_000_000))
+  expect Target.read(written) == Target { chance }
+}
+
 const with_notes = "name,notes,frequency,pollination\n"
 
 test "joined rows are refused by the line on which they start" {
