@@ -9,8 +9,6 @@
   collection by itself. The curator can, by loosening its target. For instance, the example list
   meets every target in a field of 100. Add a pure line at 0.01% with a plant_space of 0.05, and it
   takes 96.1 of that field, while all six collections are left with a risk of about 80%.
-- **Should a target of `1` be refused?** Taken as no, so it's 100%, just as `0.5` is 50%. A curator
-  who meant 1% gets no plants for that collection, and is told that it meets its target.
 - **Are plans for dozens of regrowings needed?** "Several" is taken as about ten at most. README.md
   has the times, which run to minutes past that.
 - **When is a variant lost?** Taken as when none of the seeds drawn for the next planting carries it.

@@ -8,11 +8,16 @@ pub data Target { chance: Millionths } where chance > 0
 
 pub Target is Shown, FromText {
   misfit = "must be from 0.0001% to 100%, in steps of 0.0001%, and written as in 0.05 or 5%"
+    + " (in place of 1, write 1% or 100%)"
 
   fn text(self) -> Text { percent.short_text(@chance) }
 
   fn read(written: Str) -> Target? {
     chance = try (try percent.read_share(written)).millionths()
+
+    // Whoever writes a plain 1 may mean 1%, and at 100% the collection would get no plants.
+    is_plain = not written.has('%') and not written.has('/')
+    if is_plain and chance == percent.million { return none }
     if chance > 0 { Target { chance } } else { none }
   }
 }
