@@ -334,6 +334,13 @@ test "long notes, blank columns and headings like those that are there still giv
   })
 }
 
+test "compare refuses a size that it has no memory for" with scenarios {
+  with_tool(() => {
+    outcome = run_command("compare --frequency 5% --pollination cross --plants 1099511627776")
+    expect is_refusal(outcome, ["--plants", "100000"])
+  })
+}
+
 test "a wrong option is refused by name" with scenarios {
   command = each("compare", "counts")
   (arguments, message) = each(
