@@ -12,6 +12,9 @@ import ./risk
 import ./scheme { Scheme }
 import ./ways { nat }
 
+// The most plants that a curator may ask about directly, since the memory grows with them.
+pub const max_asked_plants = 100_000
+
 fn describe(plot: Plot) -> Text {
   plants = plot.plants.with_noun(
     "{plot.pollination}-pollinated plant",
@@ -22,6 +25,8 @@ fn describe(plot: Plot) -> Text {
 
 // Shows both harvests, whichever the plot has.
 pub fn comparison(plot: Plot, regrowings: Size) -> Text {
+  proved require plot.plants <= max_asked_plants
+
   pooled = risk.history(Plot { ..plot, harvest: :pooled }, regrowings)
   one_seed = risk.history(Plot { ..plot, harvest: :one_seed }, regrowings)
   var rows: List<List<Text>> = [["regrowings", "pooled", "one seed per plant"]]
@@ -50,6 +55,8 @@ fn count_row(label: Str, ways: Nat, total: Nat) -> List<Text> {
 
 // The total and the expected frequency are worked out from the rows, so that they check them.
 pub fn counts(plot: Plot, regrowings: Size) -> Text {
+  proved require plot.plants <= max_asked_plants
+
   chances = exact.after(plot, regrowings)
   copies_per_gene = 2 / plot.pollination.genes_per_plant
   var rows: List<List<Text>> = [["copies", "chance", "exactly"]]
