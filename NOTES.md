@@ -1,6 +1,9 @@
 # Notes
 
 ## Open questions
+- **Should `counts` have a lower limit than `compare`?** Taken as no, since the ticket gives 100000
+  for both. But exact fractions for that many plants take gigabytes, so `counts` can still run out of
+  memory and print a trace. README.md has the times.
 - **Do a cell's own quotation marks stop a piece from reading as `self` or `cross`?** Taken as no, so
   that `Pea,",2%,"self"` is caught. A note whose last line is `cross"` then gives a pollination too.
 - **Who is "most vulnerable"?** Taken as the collection with the highest chance of loss among those

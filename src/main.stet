@@ -4,7 +4,7 @@ import io
 import system
 import ./collection { Space, Target }
 import ./plan
-import ./plot { Frequency, Harvest, Plants, Plot, Pollination }
+import ./plot { Frequency, Harvest, Plot, Pollination }
 import ./report
 import ./scheme { Scheme }
 import ./sheet
@@ -19,10 +19,12 @@ Command is cli.Cli
 
 const usual_regrowings = 5
 
+type AskedPlants = Int where 1 <= it <= report.max_asked_plants
+
 data Compare {
   frequency: Frequency,                 // of the variant in stored seed, as in 0.05, 5% or 1/20
   pollination: Pollination,             // self or cross
-  plants: Plants,                       // in each planting
+  plants: AskedPlants,                  // in each planting
   regrowings: Size = usual_regrowings,  // how many times the seed is regrown
 }
 
@@ -33,7 +35,7 @@ Compare is cli.Cli {
 data Counts {
   frequency: Frequency,                 // of the variant in stored seed, as in 0.05, 5% or 1/20
   pollination: Pollination,             // self or cross
-  plants: Plants,                       // in each planting
+  plants: AskedPlants,                  // in each planting
   regrowings: Size = usual_regrowings,  // how many times the seed is regrown
   harvest: Harvest = :one_seed,         // how seed is kept for the next planting
 }

@@ -341,6 +341,32 @@ test "compare refuses a size that it has no memory for" with scenarios {
   })
 }
 
+test "the help gives the limit on plants" with scenarios {
+  command = each("compare", "counts")
+  with_tool(() => {
+    expect run_command("{command} --help").stdout.contains("(1 to 100000)")
+  })
+}
+
+test "compare takes just that many, and a plan may have more" with scenarios {
+  expected = """
+    100,000 self-pollinated plants, with a variant at 0.001%
+    Chance that it's lost:
+
+    regrowings    pooled  one seed per plant
+             0  36.7878%            36.7878%
+
+    """
+  with_tool(() => {
+    expect run_command(
+      "compare --frequency 0.001% --pollination self --plants 100000 --regrowings 0"
+    ) == CommandResult { stdout: expected }
+
+    text = "name,frequency,pollination\nTeff,0.001%,self"
+    expect rows_of(plan_for(text, "--space 200000 --regrowings 0").stdout, "Teff")[0][3] == "200000"
+  })
+}
+
 test "a wrong option is refused by name" with scenarios {
   command = each("compare", "counts")
   (arguments, message) = each(
@@ -348,6 +374,7 @@ test "a wrong option is refused by name" with scenarios {
     ("--frequency 1 --pollination self --plants 2", "--frequency must be above 0 and below 1"),
     ("--frequency 5% --pollination wind --plants 2", "--pollination must be self or cross"),
     ("--frequency 5% --pollination self --plants 0", "--plants"),
+    ("--frequency 5% --pollination self --plants 100001", "--plants must be 1 to 100000 "),
     ("--frequency 5% --pollination self --plants 2 --regrowings -1", "--regrowings"),
   )
   with_tool(() => {

@@ -18,6 +18,10 @@ done
 "$PROGRAM" compare $plot > out
 expect_line " *5$losses"
 
+# The most plants that compare takes.
+"$PROGRAM" compare --frequency 0.001% --pollination cross --plants 100000 > out
+expect_line ' *0 +13.5334% +13.5334%'
+
 # A hundred different collections can't all meet their targets in this field.
 awk 'BEGIN {
   print "name,frequency,pollination"
