@@ -27,8 +27,11 @@ pub type Amount = Decimal(4)
 pub type Space = Amount where it >= 0, "can't be negative"
 pub type PlantSpace = Amount where it > 0, "must be above 0"
 
+// A name is never blank, since the plan tells by name which collections miss their targets.
+pub type Name = Text where not sheet.visible(it).is_empty()
+
 pub data Collection {
-  name: Text,
+  name: Name,
   frequency: Frequency,
   pollination: Pollination,
   target: Target,
@@ -64,7 +67,7 @@ fn read_plant_space(row: Row) -> PlantSpace? {
 
 fn read_row(row: Row, usual_target: Target) -> Collection {
   Collection {
-    name: row.get("name") else fail row.error("name", "can't be blank"),
+    name: Name.of(row.get("name") else "") else fail row.error("name", "can't be blank"),
     frequency: row.required<Frequency>("frequency"),
     pollination: row.required<Pollination>("pollination"),
     target: row.optional<Target>("target") else usual_target,

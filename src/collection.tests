@@ -183,6 +183,12 @@ test "a name that looks just like an earlier one is refused" {
     .starts_with("line 3: there's already a collection called")
 }
 
+test "a name that shows nothing is blank" {
+  name = each("", " ", "\u{a0}", "\u{200b}\t")
+  expect Name.of(name) is none
+  expect refusal("{header}{name},5%,self,,\n") == "name: can't be blank, on line 2"
+}
+
 type Pick = Int where 0 <= it <= 3
 
 // Each word has other spellings that look the same, and each looks unlike the other words.
