@@ -2,29 +2,11 @@
 
 ## Open questions
 - **Should `counts` have a lower limit than `compare`?** Taken as no, since the ticket gives 100000
-  for both. But exact fractions for that many plants take gigabytes, so `counts` can still run out of
-  memory and print a trace. README.md has the times.
-- **Do a cell's own quotation marks stop a piece from reading as `self` or `cross`?** Taken as no, so
-  that `Pea,",2%,"self"` is caught. A note whose last line is `cross"` then gives a pollination too.
-- **Who is "most vulnerable"?** Taken as the collection with the highest chance of loss among those
-  that miss their target. So a very rare variant can take most of a small field and leave others
-  short, where giving up on it would have let them meet their targets. The plan never gives up on a
-  collection by itself. The curator can, by loosening its target. For instance, the example list
-  meets every target in a field of 100. Add a pure line at 0.01% with a plant_space of 0.05, and it
-  takes 96.1 of that field, while all six collections are left with a risk of about 80%.
-- **Are plans for dozens of regrowings needed?** "Several" is taken as about ten at most. README.md
-  has the times, which run to minutes past that.
-- **When is a variant lost?** Taken as when none of the seeds drawn for the next planting carries it.
-  That judges both harvests by the same number of seeds, but a large pooled harvest may still hold a
-  variant that this counts as lost.
-- **Is selection to be modeled?** The spec mentions it but gives no input for it, so there is none.
-- **Who pollinates when one seed is kept per plant?** Taken as the whole plot at random, and not
-  hand crosses in pairs, which would lose less.
-- **May a large plot's last digit be too high?** Taken as yes, by 0.0001% at most, as README.md
-  describes, since exact fractions could take hours. It's the one exception to rules 4, 6 and 7, and
-  to a chance that's exactly at the target meeting it. It never hides a miss, but it could name a
-  collection that only just meets its target. It does for 101 pure lines at 0.029225153539039072
-  and a target of 5%, where it asks for one more plant.
+  for both. But exact fractions for that many plants take gigabytes, so `counts` can still run out
+  of memory and print a trace. README.md has the times.
+- **Do a cell's own quotation marks stop a piece from reading as `self` or `cross`?** Taken as no,
+  so that `Pea,",2%,"self"` is caught. A note whose last line is `cross"` then gives a pollination
+  too.
 
 ## Rules that must always hold
 1. A lost variant never reappears.
@@ -37,7 +19,16 @@
 8. Two lines that each give a pollination are never read as one collection.
 9. A plan never mixes plant spaces that I gave with ones that it assumed.
 
+The one exception is that a large plot's last digit may be 0.0001% too high, as README.md describes.
+That bears on rules 4, 6 and 7, and on a chance that's exactly at the target. It never hides a miss,
+but it could name a collection that only just meets its target.
+
 ## Other rules
+- The most vulnerable collection is the one likeliest to lose its variant. The plan gives up on none
+  unless the curator asks, by loosening its target. So one very rare variant can take most of a
+  field.
+- A variant is lost when no seed drawn for the next planting carries it.
+- About ten regrowings are enough. More are allowed, but may be slow.
 - A tie in risk, as shown, goes to the collection with the fewest plants, and then to the first listed.
 - Space that's too small for the most vulnerable collection's next plant goes to the next that fits.
 - Space that no target needs is left spare.
