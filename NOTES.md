@@ -1,12 +1,7 @@
 # Notes
 
 ## Open questions
-- **Should `counts` have a lower limit than `compare`?** Taken as no, since the ticket gives 100000
-  for both. But exact fractions for that many plants take gigabytes, so `counts` can still run out
-  of memory and print a trace. README.md has the times.
-- **Do a cell's own quotation marks stop a piece from reading as `self` or `cross`?** Taken as no,
-  so that `Pea,",2%,"self"` is caught. A note whose last line is `cross"` then gives a pollination
-  too.
+None.
 
 ## Rules that must always hold
 1. A lost variant never reappears.
@@ -18,10 +13,16 @@
 7. No other sharing of the field leaves the worst-off collection that misses its target safer.
 8. Two lines that each give a pollination are never read as one collection.
 9. A plan never mixes plant spaces that I gave with ones that it assumed.
+10. A schedule has every collection in exactly one year. That's never before `--from`, and never
+    after its `regrow_by`, unless it's overdue and in the `--from` year.
+11. No year's planting exceeds the field.
+12. A schedule names every collection that misses its target, and no other.
+
+Rule 7 holds within each year of a schedule, but not for the choice of years.
 
 The one exception is that a large plot's last digit may be 0.0001% too high, as README.md describes.
-That bears on rules 4, 6 and 7, and on a chance that's exactly at the target. It never hides a miss,
-but it could name a collection that only just meets its target.
+That bears on rules 4, 6, 7 and 12, and on a chance that's exactly at the target. It never hides a
+miss, but it could name a collection that only just meets its target.
 
 ## Other rules
 - The most vulnerable collection is the one likeliest to lose its variant. The plan gives up on none
@@ -42,3 +43,10 @@ but it could name a collection that only just meets its target.
   saved. Case counts, since `Wx` and `wx` are different variants.
 - Blank rows are ignored, and the first other row has the headings. Every later one needs a cell for
   each heading. A file with no collections is refused.
+- A cell's own quotation marks don't hide a pollination, so `Pea,",2%,"self"` gives one. So does a
+  note whose last line is `cross"`.
+- A year is just four digits, so `02027`, `+2027` and `2027.0` are refused.
+- A collection that needs no plants is booked like any other. So it keeps away from a year that's
+  booked past the field.
+- A schedule lists misses whose losses are the same, as shown, in the list's order, whatever their
+  years.
