@@ -2,6 +2,7 @@
 import ./percent { Millionths }
 import ./plot { Frequency, Pollination }
 import ./sheet { OptionalColumn, Row }
+import ./year { Year }
 
 // The highest chance of loss that the curator accepts. No number of plants could meet 0.
 pub data Target { chance: Millionths } where chance > 0
@@ -37,6 +38,9 @@ pub data Collection {
   target: Target,
   plant_space: PlantSpace,
 }
+
+// A collection's stored seed, which is last fit to sow in `regrow_by`.
+pub data Stock { collection: Collection, regrow_by: Year }
 
 pub type ListError = no_collections | repeated_name(line: Size, name: Text)
 
@@ -76,7 +80,7 @@ fn read_row(row: Row, usual_target: Target) -> Collection {
 }
 
 // The curator has to be told of `ignored_headings`, since one may be meant for an optional column.
-pub data Listing { collections: List<Collection>, ignored_headings: List<Text> }
+pub data Listing<T> { collections: List<T>, ignored_headings: List<Text> }
 
 spec fn is_given(space: Amount, row: Row) -> Bool {
   row.get("plant_space") is some(cell) and Amount.read(cell) == space
@@ -95,6 +99,8 @@ fn read_rows(rows: [Row], usual_target: Target) -> List<Collection> {
     (every at, row in rows { is_given(result[at].plant_space, row) })
       or (every at, row in rows { is_assumed(result[at].plant_space, row) })
   }
+
+  if rows.is_empty() { fail ListError.no_collections }
 
   var collections = List<Collection>(), names = Set<Text>()
   for done, row in rows {
@@ -121,9 +127,20 @@ fn read_rows(rows: [Row], usual_target: Target) -> List<Collection> {
   collections
 }
 
-pub fn read_list(text: Str, usual_target: Target) -> Listing {
+pub fn read_list(text: Str, usual_target: Target) -> Listing<Collection> {
   saved = sheet.read(text, required_columns, optional_columns, is_pollination)
   collections = read_rows(saved.rows, usual_target)
-  if collections.is_empty() { fail ListError.no_collections }
   Listing { collections, ignored_headings: saved.ignored_headings }
+}
+
+// Reads a list that also has a regrow_by column.
+pub fn read_stocks(text: Str, usual_target: Target) -> Listing<Stock> {
+  saved = sheet.read(text, required_columns + ["regrow_by"], optional_columns, is_pollination)
+  collections = read_rows(saved.rows, usual_target)
+  stocks = List.filled_by(collections.size, at => Stock {
+    collection: collections[at],
+    regrow_by: saved.rows[at].required<Year>("regrow_by"),
+  })
+
+  Listing { collections: stocks, ignored_headings: saved.ignored_headings }
 }

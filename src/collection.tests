@@ -243,3 +243,47 @@ test "damaged input never panics" (position: u16, new_byte: u8?) {
   if new_byte is some(byte) { input[at] = byte } else { input.truncate(at) }
   _ = refusal(input.utf8_lossy())
 }
+
+const dated_header = "name,frequency,pollination,target,plant_space,regrow_by\n"
+
+fn stocks_refusal(text: Str) -> Text {
+  _ = read_stocks(text, usual) catch e { return "{e}" }
+  "accepted"
+}
+
+test "each collection gets the year in its own row, and only stocks have one" {
+  text = "Regrow by,name,frequency,pollination,Notes\n 2031 ,A,5%,self,\n,,,,\n1000,B,1%,cross,\n"
+  dated = read_stocks(text, usual)
+  plain = read_list(text, usual)
+  expect dated.collections.map(stock => Int(stock.regrow_by)) == [2031, 1000]
+  expect dated.collections.map(stock => stock.collection) == plain.collections
+  expect dated.ignored_headings == ["Notes"] and plain.ignored_headings == ["Regrow by", "Notes"]
+}
+
+test "a wrong year is refused by its line and column, but not where it's ignored" {
+  cell = each("", "\u{a0}", "3", "0999", "10000", "2027-01-09")
+  text = "{dated_header}A,5%,self,,,2027\n\nB,5%,self,,,{cell}\n"
+  expect stocks_refusal(text)
+    == "regrow_by: must be a year of four digits, from 1000 to 9999, on line 4"
+  expect refusal(text) == "accepted"
+}
+
+expect stocks_refusal("{header}A,5%,self,,\n").starts_with("there's no regrow_by column among")
+
+expect stocks_refusal("name,frequency,pollination,regrow_by,Regrow by\nA,5%,self,2027,2028\n")
+  == "there are two regrow_by columns"
+
+test "stocks are refused for all that a plain list is" {
+  text = each(
+    "",
+    dated_header,
+    "{dated_header}A,5,self,,,2027",
+    "{dated_header}A,5%,self,1,,2027",
+    "{dated_header}A,5%,self,,2027",
+    "{dated_header}A,5%,self,,,2027\nA,5%,self,,,2028",
+    "{dated_header}A,5%,self,,2,2027\nB,5%,self,,,2028",
+    "{dated_header}\",5%,self,,,2027\n\",5%,self,,,2028",
+    "name,frequency,pollination,regrow_by,Space (m2)\nA,5%,self,2027,4",
+  )
+  expect refusal(text) != "accepted" and stocks_refusal(text) == refusal(text)
+}
