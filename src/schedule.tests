@@ -1,0 +1,99 @@
+import ./collection { Amount, Collection, Name, PlantSpace, Target }
+import ./plot { Frequency, Harvest, Pollination }
+
+// Generated collections have few possible values, so that ties and full years are common.
+type Step = Int where 0 <= it <= 2
+type Deadline = Int where 2026 <= it <= 2030
+type Room = Int where 0 <= it <= 16
+
+data Sample { rarity: Step, pollination: Pollination, strictness: Step, spread: Step, by: Deadline }
+
+fn stocks_of(samples: [Sample]) -> List<Stock> {
+  List.filled_by(samples.size, at => Stock {
+    collection: Collection {
+      name: "{at}",
+      frequency: Frequency { parts: 1, whole: [2, 3, 5][samples[at].rarity] },
+      pollination: samples[at].pollination,
+      target: Target { chance: [300_000, 640_000, 1_000_000][samples[at].strictness] },
+      plant_space: Amount.units([10_000, 7_500, 50_000][samples[at].spread]),
+    },
+    regrow_by: Year(samples[at].by),
+  })
+}
+
+// Counts up from no plants.
+fn counted_need(collection: Collection, scheme: Scheme) -> Int {
+  var plants = 0
+  while scheme.risk(collection, plants) > collection.target.chance { plants += 1 }
+  plants * collection.plant_space.units
+}
+
+test "each year has the plan for those that are booked in it, and every miss is listed" (
+  samples: [Sample; 6],
+  room: Room,
+  harvest: Harvest,
+) {
+  stocks = stocks_of(samples)
+  scheme = Scheme { harvest, regrowings: 1 }
+  field = Amount(room)
+  booked = booking.book(
+    stocks.map(each => {
+      Request { regrow_by: each.regrow_by, need: counted_need(each.collection, scheme) }
+    }),
+    field,
+    2027,
+  )
+
+  var expected = List<(Int, List<Allotment>)>(), missed = List<(Int, Name, Int)>()
+  for year in 2027..=2030 {
+    var own = List<Collection>()
+    for at, stock in stocks {
+      if Int(booked[at]) == year { own.push(stock.collection) }
+    }
+
+    if own.is_empty() { continue }
+    alone = plan.share(own, field, scheme)
+    expected.push((year, alone.allotments))
+    for miss in alone.misses() { missed.push((-miss.risk, miss.collection.name, year)) }
+
+    // A year whose needs fit has no miss.
+    expect alone.misses().is_empty() == (own.sum(each => counted_need(each, scheme)) <= field.units)
+  }
+
+  schedule = spread(stocks, field, scheme, 2027)
+  expect schedule.seasons.map(each => (Int(each.year), each.plan.allotments)) == expected
+  expect schedule.misses()
+      .map(each => (-each.allotment.risk, each.allotment.collection.name, Int(each.year)))
+    == missed.sorted()
+}
+
+const usual = Scheme { harvest: :one_seed, regrowings: 5 }
+const common = Sample { rarity: 0, pollination: :selfing, strictness: 0, spread: 0, by: 2028 }
+
+test "misses that tie are in the list's order, whatever their years" {
+  stocks = stocks_of([2029, 2027, 2028].map(by => Sample { ..common, by }))
+  expect spread(stocks, 1, usual, 2027).misses().map(each => (each.position, Int(each.year)))
+    == [(0, 2029), (1, 2027), (2, 2028)]
+}
+
+// No number of plants that a plan can give would save this variant.
+fn hopeless(plant_space: PlantSpace) -> Stock {
+  stock = stocks_of([common])[0]
+  frequency = Frequency { parts: 1, whole: Int.max_value() }
+  Stock { ..stock, collection: Collection { ..stock.collection, frequency, plant_space } }
+}
+
+fn positions_by_year(stocks: [Stock], field: Space) -> List<(Int, List<Size>)> {
+  spread(stocks, field, usual, 2027).seasons.map(each => (Int(each.year), each.positions))
+}
+
+test "a collection that needs more plants than a plan can give counts as just that many" {
+  stocks = [hopeless(1)] + stocks_of([common])
+  expect positions_by_year(stocks, Amount(max_plants + 2)) == [(2028, [0, 1])]
+  expect positions_by_year(stocks, Amount(max_plants + 1)) == [(2027, [1]), (2028, [0])]
+}
+
+test "needs that are far too large for 64 bits are still told apart" {
+  stocks = [1, 2, 0].map(less => hopeless(Amount.units(Int.max_value() - less)))
+  expect positions_by_year(stocks, Amount.units(Int.max_value())) == [(2027, [0, 1]), (2028, [2])]
+}
