@@ -100,14 +100,29 @@ fn allotment_row(allotment: Allotment, scheme: Scheme) -> List<Text> {
   ]
 }
 
-fn misses(plan: Plan) -> Text {
-  missed = plan.misses()
-  if missed.is_empty() { return "Every collection meets its target.\n" }
+// A table's rows, with its headings first.
+type Rows = List<List<Text>>
 
+// The first columns hold words, and the others hold numbers.
+fn table_text(rows: Rows, word_columns: Size) -> Text {
+  alignments: List<unicode.Align> =
+    List.filled_by(rows[0].size, at => if at < word_columns { :left } else { :right })
+  unicode.format_table(rows, alignments)
+}
+
+fn planting_rows(plan: Plan) -> Rows {
+  header: List<Text> = [
+    "collection", "pollination", "frequency", "plants", "space", "loss pooled", "loss one seed",
+    "target",
+  ]
+  [header] + parallel.map(plan.allotments, allotment => allotment_row(allotment, plan.scheme))
+}
+
+fn miss_rows(missed: [Allotment], scheme: Scheme) -> Rows {
   goals =
     missed.map(each => Goal { collection: each.collection, level: each.collection.target.chance })
-  var rows: List<List<Text>> = [["collection", "loss", "target", "plants", "plants needed"]]
-  for at, needed in Finder(plan.scheme).fewest_plants(goals) {
+  var rows: Rows = [["collection", "loss", "target", "plants", "plants needed"]]
+  for at, needed in Finder(scheme).fewest_plants(goals) {
     rows.push([
       missed[at].collection.name,
       percent.text(missed[at].risk),
@@ -117,27 +132,35 @@ fn misses(plan: Plan) -> Text {
     ])
   }
 
-  """
-    {missed.size.with_noun("collection misses its target", "collections miss their targets")}:
+  rows
+}
 
-    {unicode.format_table(rows, [:left, :right, :right, :right, :right])}
+fn verdict(misses: Rows) -> Text {
+  count = misses.size - 1
+  if count == 0 { return "Every collection meets its target.\n" }
+
+  """
+    {count.with_noun("collection misses its target", "collections miss their targets")}:
+
+    {table_text(misses, word_columns: 1)}
     """
 }
 
-pub fn field_plan(plan: Plan) -> Text {
-  regrowings = plan.scheme.regrowings.with_noun("regrowing", "regrowings")
-  header: List<Text> = [
-    "collection", "pollination", "frequency", "plants", "space", "loss pooled", "loss one seed",
-    "target",
-  ]
-  rows = parallel.map(plan.allotments, allotment => allotment_row(allotment, plan.scheme))
-  planted = space_text(plan.field - plan.spare)
-  alignments: List<unicode.Align> = [:left, :left, :right, :right, :right, :right, :right, :right]
-  """
-    Plan for {regrowings} with {plan.scheme.harvest.phrase}
-    Space: {planted} planted and {space_text(plan.spare)} spare, of {space_text(plan.field)}
+fn scheme_text(scheme: Scheme) -> Text {
+  "{scheme.regrowings.with_noun("regrowing", "regrowings")} with {scheme.harvest.phrase}"
+}
 
-    {unicode.format_table([header] + rows, alignments)}
-    {misses(plan)}
+fn space_used(plan: Plan) -> Text {
+  planted = space_text(plan.field - plan.spare)
+  "{planted} planted and {space_text(plan.spare)} spare, of {space_text(plan.field)}"
+}
+
+pub fn field_plan(plan: Plan) -> Text {
+  """
+    Plan for {scheme_text(plan.scheme)}
+    Space: {space_used(plan)}
+
+    {table_text(planting_rows(plan), word_columns: 2)}
+    {verdict(miss_rows(plan.misses(), plan.scheme))}
     """
 }
