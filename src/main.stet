@@ -2,18 +2,21 @@
 import cli
 import io
 import system
-import ./collection { Space, Target }
+import ./collection { Listing, Space, Target }
 import ./plan
 import ./plot { Frequency, Harvest, Plot, Pollination }
 import ./report
+import ./schedule
 import ./scheme { Scheme }
 import ./sheet
+import ./year { Year }
 
 // Works out the chance that regrowing a seed collection loses a rare gene variant.
 type Command =
   | plan(file: cli.File, Field)  // share a field among the collections in a CSV file
-  | compare(Compare)             // compare pooling the harvest with keeping one seed per plant
-  | counts(Counts)               // print the exact chance of every gene count
+  | schedule(file: cli.File, Field, Start)  // spread the regrowing over several years
+  | compare(Compare)  // compare pooling the harvest with keeping one seed per plant
+  | counts(Counts)  // print the exact chance of every gene count
 
 Command is cli.Cli
 
@@ -55,6 +58,12 @@ Field is cli.Cli {
   space as "--space AMOUNT", target as "--target CHANCE", harvest as "--harvest"
 }
 
+data Start {
+  from: Year,  // the first year in which the field is free
+}
+
+Start is cli.Cli { from as "--from YEAR" }
+
 const succeeded: u8 = 0
 const target_missed: u8 = 1
 const bad_input: u8 = 2
@@ -68,36 +77,69 @@ fn print(text: Str, exit_code: u8 = succeeded) -> u8 {
   exit_code
 }
 
-fn warn_of_ignored(file: cli.File, headings: [Text]) {
+fn warn_of_ignored(file: cli.File, headings: [Text], known: LogLine) {
   if headings.is_empty() { return }
   columns = if headings.size == 1 { "column" } else { "columns" }
   listed = system.unquoted_line("the {columns} {sheet.quoted(headings)}")
-  known: LogLine = "name, frequency, pollination, target and plant_space"
   Log.line("regrow: {file}: ignored {listed}. Only {known} are read.")
 }
 
-fn run_plan(file: cli.File, field: Field) -> u8 {
+data Answer { text: Text, meets_targets: Bool }
+
+// Reads the list in `file`, whose `known` columns are those that `read` uses, and prints its
+// answer.
+fn answer_list<T, E: Shown>(
+  file: cli.File,
+  known: LogLine,
+  read: fn(Str) -> Listing<T> fails E,
+  work_out: fn([T]) -> Answer,
+) -> u8 {
   text = io.read_text(file.path()) catch e { return io.report(bad_input, "regrow: {e}") }
-  listing = collection.read_list(text, field.target) catch e {
+  listing = read(text) catch e {
     return io.report(bad_input, "regrow: {file}: {system.unquoted_line("{e}")}")
   }
 
-  scheme = Scheme { harvest: field.harvest, regrowings: field.regrowings }
-  shared = plan.share(listing.collections, field.space, scheme)
-  exit_code = print(
-    report.field_plan(shared),
-    if shared.misses().is_empty() { succeeded } else { target_missed },
-  )
+  answer = work_out(listing.collections)
+  exit_code = print(answer.text, if answer.meets_targets { succeeded } else { target_missed })
 
   // This comes last, so that a long plan doesn't scroll it out of sight.
-  warn_of_ignored(file, listing.ignored_headings)
+  warn_of_ignored(file, listing.ignored_headings, known)
   exit_code
+}
+
+fn Field.scheme(self) -> Scheme { Scheme { harvest: @harvest, regrowings: @regrowings } }
+
+fn run_plan(file: cli.File, field: Field) -> u8 {
+  known: LogLine = "name, frequency, pollination, target and plant_space"
+  answer_list(
+    file,
+    known,
+    text => collection.read_list(text, field.target),
+    collections => {
+      shared = plan.share(collections, field.space, field.scheme())
+      Answer { text: report.field_plan(shared), meets_targets: shared.misses().is_empty() }
+    },
+  )
+}
+
+fn run_schedule(file: cli.File, field: Field, from: Year) -> u8 {
+  known: LogLine = "name, frequency, pollination, target, plant_space and regrow_by"
+  answer_list(
+    file,
+    known,
+    text => collection.read_stocks(text, field.target),
+    stocks => {
+      spread = schedule.spread(stocks, field.space, field.scheme(), from)
+      Answer { text: report.field_schedule(spread), meets_targets: spread.misses().is_empty() }
+    },
+  )
 }
 
 fn main() -> u8 {
   command = cli.read<Command>("regrow") catch e { return cli.report(e) }
   match command {
     :plan(file, field) => run_plan(file, field)
+    :schedule(file, field, start) => run_schedule(file, field, start.from)
     :compare(Compare { frequency, pollination, plants, regrowings }) => print(
       report.comparison(Plot { frequency, pollination, harvest: :pooled, plants }, regrowings)
     )

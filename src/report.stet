@@ -9,8 +9,10 @@ import ./percent
 import ./plan { Allotment, Plan }
 import ./plot { Harvest, Plot, max_plants }
 import ./risk
+import ./schedule { Schedule }
 import ./scheme { Scheme }
 import ./ways { nat }
+import ./year { Year }
 
 // The most plants that a curator may ask about directly, since the memory grows with them.
 pub const max_asked_plants = 100_000
@@ -163,4 +165,24 @@ pub fn field_plan(plan: Plan) -> Text {
     {table_text(planting_rows(plan), word_columns: 2)}
     {verdict(miss_rows(plan.misses(), plan.scheme))}
     """
+}
+
+fn with_years(rows: Rows, heading: Str, years: [Year]) -> Rows {
+  require rows.size == years.size + 1
+
+  cells: List<Text> = ["{heading}"] + years.map(year => "{year}")
+  List.filled_by(rows.size, at => rows[at] + [cells[at]])
+}
+
+pub fn field_schedule(schedule: Schedule) -> Text {
+  var text = "Schedule for {scheme_text(schedule.scheme)}\n\n"
+  for season in schedule.seasons {
+    deadlines = season.positions.map(at => schedule.stocks[at].regrow_by)
+    rows = with_years(planting_rows(season.plan), "regrow by", deadlines)
+    text.add("{season.year}: {space_used(season.plan)}\n\n{table_text(rows, word_columns: 2)}\n")
+  }
+
+  missed = schedule.misses()
+  rows = miss_rows(missed.map(each => each.allotment), schedule.scheme)
+  text + verdict(with_years(rows, "year", missed.map(each => each.year)))
 }
