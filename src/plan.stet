@@ -234,7 +234,14 @@ fn Plan.add_one_plant(edit self, at: Size) {
   }
 }
 
-pub fn share(collections: [Collection], field: Space, scheme: Scheme) -> Plan {
+// `primed` may already know some of the risks, which only saves time.
+pub fn share(
+  collections: [Collection],
+  field: Space,
+  scheme: Scheme,
+  take primed: Finder? = none,
+) -> Plan {
+  proved require primed is not some(given) or given.scheme == scheme
   claim result.field == field and result.scheme == scheme
 
   // Every collection is in the plan, and its risk is the one for the plants that it's given.
@@ -258,7 +265,7 @@ pub fn share(collections: [Collection], field: Space, scheme: Scheme) -> Plan {
     }
   }
 
-  var plan = Plan.empty(collections, field, scheme), finder = Finder(scheme)
+  var plan = Plan.empty(collections, field, scheme), finder = primed else Finder(scheme)
   spec empty = plan
   loop {
     invariant finder.scheme == scheme and plan.continues(empty) and plan.can_afford(plan.plants())

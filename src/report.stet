@@ -120,11 +120,11 @@ fn planting_rows(plan: Plan) -> Rows {
   [header] + parallel.map(plan.allotments, allotment => allotment_row(allotment, plan.scheme))
 }
 
-fn miss_rows(missed: [Allotment], scheme: Scheme) -> Rows {
+fn miss_rows(missed: [Allotment], take finder: Finder) -> Rows {
   goals =
     missed.map(each => Goal { collection: each.collection, level: each.collection.target.chance })
   var rows: Rows = [["collection", "loss", "target", "plants", "plants needed"]]
-  for at, needed in Finder(scheme).fewest_plants(goals) {
+  for at, needed in finder.fewest_plants(goals) {
     rows.push([
       missed[at].collection.name,
       percent.text(missed[at].risk),
@@ -163,7 +163,7 @@ pub fn field_plan(plan: Plan) -> Text {
     Space: {space_used(plan)}
 
     {table_text(planting_rows(plan), word_columns: 2)}
-    {verdict(miss_rows(plan.misses(), plan.scheme))}
+    {verdict(miss_rows(plan.misses(), Finder(plan.scheme)))}
     """
 }
 
@@ -183,6 +183,6 @@ pub fn field_schedule(schedule: Schedule) -> Text {
   }
 
   missed = schedule.misses()
-  rows = miss_rows(missed.map(each => each.allotment), schedule.scheme)
+  rows = miss_rows(missed.map(each => each.allotment), schedule.finder)
   text + verdict(with_years(rows, "year", missed.map(each => each.year)))
 }
