@@ -10,17 +10,51 @@ import ./scheme { Scheme }
 import ./year { Year }
 
 // One year's planting. `positions` says where each of the plan's collections is in the list.
-pub data Season { year: Year, positions: List<Size>, plan: Plan }
+pub type Season {
+  pub readonly year: Year,
+  pub readonly positions: List<Size>,
+  pub readonly plan: Plan,
+}
+  claim @positions.size == @plan.allotments.size
 
-// Only the years that have a collection are here, and the earliest is first.
+  // They're in the list's order, and none is there twice.
+  claim every row, at in @positions {
+    every earlier in 0..row { @positions[earlier] < at }
+  }
+
+// Only the years that have a collection are here.
 pub type Schedule {
   pub readonly stocks: List<Stock>,
   pub readonly scheme: Scheme,
   pub readonly seasons: List<Season>,
   pub readonly finder: Finder,  // It has already searched for the plants that each needs.
 }
+  // The earliest year is first, and each is there once.
+  claim every index, each in @seasons {
+    every earlier in 0..index { @seasons[earlier].year < each.year }
+  }
+
+  // Every collection is in exactly one year.
+  claim every at in 0..@stocks.size {
+    any each in @seasons { each.positions.has(at) }
+  }
+  claim every one in @seasons {
+    every other in @seasons {
+      every at in one.positions { one.year == other.year or not other.positions.has(at) }
+    }
+  }
+
+  // A year's plan has just those collections.
+  claim every each in @seasons {
+    each.plan.scheme == @scheme and every row, at in each.positions {
+      at < @stocks.size and each.plan.allotments[row].collection == @stocks[at].collection
+    }
+  }
 
 fn requests(stocks: [Stock], edit finder: Finder) -> List<Request> {
+  claim finder.scheme == old finder.scheme and result.size == stocks.size
+  claim every at, stock in stocks { result[at].regrow_by == stock.regrow_by }
+
   goals =
     stocks.map(each => Goal { collection: each.collection, level: each.collection.target.chance })
   fewest = finder.fewest_plants(goals)
@@ -31,6 +65,14 @@ fn requests(stocks: [Stock], edit finder: Finder) -> List<Request> {
 }
 
 fn season(year: Year, stocks: [Stock], booked: [Year], field: Space, finder: Finder) -> Season {
+  claim result.year == year and result.plan.field == field and result.plan.scheme == finder.scheme
+  claim every at, own_year in booked { own_year != year or result.positions.has(at) }
+  claim every row, at in result.positions {
+    at < min(booked.size, stocks.size)
+      and booked[at] == year
+      and result.plan.allotments[row].collection == stocks[at].collection
+  }
+
   var positions = List<Size>()
   for at, own_year in booked {
     if own_year == year { positions.push(at) }
@@ -41,6 +83,20 @@ fn season(year: Year, stocks: [Stock], booked: [Year], field: Space, finder: Fin
 }
 
 pub fn spread(stocks: [Stock], field: Space, scheme: Scheme, from: Year) -> Schedule {
+  claim result.stocks == stocks and result.scheme == scheme
+
+  // No year is before the first. None is too late for a collection's seed, unless that's overdue.
+  claim every each in result.seasons {
+    each.year >= from and every at in each.positions {
+      each.year <= stocks[at].regrow_by or stocks[at].regrow_by < from and each.year == from
+    }
+  }
+
+  // No year's planting exceeds the field.
+  claim every each in result.seasons {
+    each.plan.field == field and plan.planted(each.plan.allotments) <= field.units
+  }
+
   var finder = Finder(scheme)
   booked = booking.book(requests(stocks, edit finder), field, from)
   var years = booked.sorted()
@@ -64,6 +120,41 @@ fn Season.sowings(self) -> List<Sowing> {
 
 // Returns the misses of all years. The likeliest loss is first, and ties are in the list's order.
 pub fn Schedule.misses(self) -> List<Sowing> {
+  // It has every collection whose risk is above its target, and no other.
+  claim every each in @seasons {
+    every row, allotment in each.plan.allotments {
+      result.has(Sowing { position: each.positions[row], year: each.year, allotment })
+        == (allotment.risk > allotment.collection.target.chance)
+    }
+  }
+
+  claim every miss in result {
+    any each in @seasons {
+      each.year == miss.year and each.plan.allotments.has(miss.allotment)
+    }
+  }
+
+  // None is left out whose exact chance of loss is above its target.
+  claim every each in @seasons {
+    every row, allotment in each.plan.allotments {
+      if @scheme.exceeds(
+        allotment.collection, allotment.plants, allotment.collection.target.chance,
+      ) {
+        result.has(Sowing { position: each.positions[row], year: each.year, allotment })
+      }
+    }
+  }
+
+  // No other is named, unless its plot is large and it's within a millionth of its target.
+  claim every miss in result {
+    @scheme.exceeds(
+      miss.allotment.collection,
+      miss.allotment.plants,
+      miss.allotment.collection.target.chance
+        - @scheme.leeway(miss.allotment.collection, miss.allotment.plants),
+    )
+  }
+
   @seasons
     .flat_map(each => each.sowings())
     .filter(each => each.allotment.misses_target())
