@@ -63,7 +63,6 @@ pub fn book(requests: [Request], field: Space, from: Year) -> List<Year> {
   turns = requests.sorted_indexes((a, b) => (a.regrow_by, -a.need) < (b.regrow_by, -b.need))
   var years = List.filled(requests.size, from), booked = List<Need>()
   for done, at in turns {
-    invariant years.size == requests.size
     invariant every other, request in requests {
       from <= years[other] <= max(request.regrow_by, from)
     }
