@@ -48,5 +48,5 @@ miss, but it could name a collection that only just meets its target.
 - A year is just four digits, so `02027`, `+2027` and `2027.0` are refused.
 - A collection that needs no plants is booked like any other. So it keeps away from a year that's
   booked past the field.
-- A schedule lists misses whose losses are the same, as shown, in the list's order, whatever their
-  years.
+- A schedule checks a list's years after its other cells, so a wrong year may not be the first fault
+  that's reported.
