@@ -1,7 +1,13 @@
 # Notes
 
 ## Open questions
-None.
+- **What if the field can't hold `--least-plants` of every collection?** The ticket gives each that
+  many, but rules 5 and 11 outrank it. Taken as wrong input: nothing is planned, and the message
+  says how many plants of each there's room for. One such year refuses a whole schedule, and the
+  earliest is named. The booking rules can make such a year, even where another arrangement would
+  fit. The other choice is to plant fewer there, with a warning. That's nearer to "I'd rather have a
+  small planting than let seed die", but it needs a rule for who goes short, and it wouldn't refill
+  the seed store.
 
 ## Rules that must always hold
 1. A lost variant never reappears.
@@ -10,19 +16,22 @@ None.
 4. A chance of loss that I'm shown is never below the exact one, and differs only in rounding.
 5. The plan never exceeds the field space.
 6. The plan names every collection that misses its target, and no other.
-7. No other sharing of the field leaves the worst-off collection that misses its target safer.
+7. No other sharing of the field that gives every collection at least `--least-plants` leaves the
+   worst-off collection that misses its target safer.
 8. Two lines that each give a pollination are never read as one collection.
 9. A plan never mixes plant spaces that I gave with ones that it assumed.
 10. A schedule has every collection in exactly one year. That's never before `--from`, and never
     after its `regrow_by`, unless it's overdue and in the `--from` year.
 11. No year's planting exceeds the field.
 12. A schedule names every collection that misses its target, and no other.
+13. No collection gets more than `--least-plants` unless it would miss its target with one fewer.
+14. Without `--least-plants`, or with 0, every answer is as it was before there was such an option.
 
-Rule 7 holds within each year of a schedule, but not for the choice of years.
+Rules 7 and 13 hold within each year of a schedule, but rule 7 doesn't for the choice of years.
 
 The one exception is that a large plot's last digit may be 0.0001% too high, as README.md describes.
-That bears on rules 4, 6, 7 and 12, and on a chance that's exactly at the target. It never hides a
-miss, but it could name a collection that only just meets its target.
+That bears on rules 4, 6, 7, 12 and 13, and on a chance that's exactly at the target. It never hides
+a miss, but it could name a collection that only just meets its target.
 
 ## Other rules
 - The most vulnerable collection is the one likeliest to lose its variant. The plan gives up on none
@@ -33,7 +42,9 @@ miss, but it could name a collection that only just meets its target.
 - A tie in risk, as shown, goes to the collection with the fewest plants, and then to the first listed.
 - Space that's too small for the most vulnerable collection's next plant goes to the next that fits.
 - Space that no target needs is left spare.
-- A collection with no plants has a 100% chance of loss. A target of 100% therefore gets it none.
+- A collection with no plants has a 100% chance of loss. A target of 100% therefore gets it just
+  `--least-plants`, which may be none.
+- `--least-plants` is read as other counts are, so `+5` and `05` are 5, and `5.0` is refused.
 - A chance that's exactly at the target meets it.
 - A frequency of 0 or 1 is refused, as is a target of 0 or one that isn't a multiple of 0.0001%.
 - A frequency has at most 18 decimal places, and a space at most 4. A space may have an exponent.
