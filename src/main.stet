@@ -84,6 +84,10 @@ fn warn_of_ignored(file: cli.File, headings: [Text], known: LogLine) {
   Log.line("regrow: {file}: ignored {listed}. Only {known} are read.")
 }
 
+fn refuse(file: cli.File, reason: Str) -> u8 {
+  io.report(bad_input, "regrow: {file}: {system.unquoted_line(reason)}")
+}
+
 data Answer { text: Text, meets_targets: Bool }
 
 // Reads the list in `file`, whose `known` columns are those that `read` uses, and prints its
@@ -92,14 +96,11 @@ fn answer_list<T, E: Shown>(
   file: cli.File,
   known: LogLine,
   read: fn(Str) -> Listing<T> fails E,
-  work_out: fn([T]) -> Answer,
+  work_out: fn([T]) -> Answer fails E,
 ) -> u8 {
   text = io.read_text(file.path()) catch e { return io.report(bad_input, "regrow: {e}") }
-  listing = read(text) catch e {
-    return io.report(bad_input, "regrow: {file}: {system.unquoted_line("{e}")}")
-  }
-
-  answer = work_out(listing.collections)
+  listing = read(text) catch e { return refuse(file, "{e}") }
+  answer = work_out(listing.collections) catch e { return refuse(file, "{e}") }
   exit_code = print(answer.text, if answer.meets_targets { succeeded } else { target_missed })
 
   // This comes last, so that a long plan doesn't scroll it out of sight.

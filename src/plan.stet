@@ -1,12 +1,27 @@
-// Shares a field among collections. Each plant goes to the collection that's likeliest to lose its
-// variant, among those that still miss their targets and have room for one.
-import ./collection { Collection, Space }
+// Shares a field among collections. All start with the same least number of plants. Each further
+// plant goes to the collection that's likeliest to lose its variant, among those that still miss
+// their targets and have room for one.
+import parallel
+import ./collection { Amount, Collection, Space }
 import ./needs { Finder, Goal }
 import ./percent { Millionths }
 import ./plot { max_plants }
 import ./scheme { Scheme }
 
 part proofs/plan
+
+// The plants that every collection is given, whatever its target.
+pub type LeastPlants = Int where 0 <= it <= 1000
+
+// The field can't hold the least plants of every collection, but only `room` plants of each.
+pub data Crowded { room: Size }
+
+pub Crowded is Shown {
+  fn text(self) -> LogLine {
+    plants = if @room == 1 { "plant" } else { "plants" }
+    "the field has room for {@room} {plants} of each collection, which is below --least-plants"
+  }
+}
 
 pub data Allotment { collection: Collection, plants: Size, risk: Millionths }
 
@@ -24,6 +39,7 @@ pub spec fn planted(allotments: [Allotment]) -> Int {
 pub type Plan {
   pub readonly field: Space,
   pub readonly scheme: Scheme,
+  pub readonly least_plants: LeastPlants,
   pub readonly allotments: List<Allotment>,
   pub readonly spare: Space,
 }
@@ -61,12 +77,21 @@ pub spec fn Plan.has_rival(self, rival: Rival) -> Bool {
     }
 }
 
-fn Plan.empty(collections: [Collection], field: Space, scheme: Scheme) -> Plan {
-  allotments = collections.map(collection => {
-    Allotment { collection, plants: 0, risk: scheme.risk(collection, 0) }
+fn Plan.start(
+  collections: [Collection],
+  field: Space,
+  scheme: Scheme,
+  least_plants: LeastPlants,
+) -> Plan {
+  one_of_each = collections.sum(each => i128(each.plant_space.units))
+  taken = least_plants * one_of_each
+  if taken > field.units { fail Crowded { room: Size(field.units / one_of_each) } }
+
+  allotments = parallel.map(collections, collection => {
+    Allotment { collection, plants: least_plants, risk: scheme.risk(collection, least_plants) }
   })
 
-  Plan { field, scheme, allotments, spare: field }
+  Plan { field, scheme, least_plants, allotments, spare: field - Amount.units(Int(taken)) }
 }
 
 spec fn Plan.is_most_vulnerable(self, at: Int) -> Bool {
@@ -239,36 +264,44 @@ pub fn share(
   collections: [Collection],
   field: Space,
   scheme: Scheme,
+  least_plants: LeastPlants = 0,
   take primed: Finder? = none,
 ) -> Plan {
   proved require primed is not some(given) or given.scheme == scheme
-  claim result.field == field and result.scheme == scheme
+  claim if succeeds { result.field == field and result.scheme == scheme }
 
   // Every collection is in the plan, and its risk is the one for the plants that it's given.
-  claim result.allotments.size == collections.size
-  claim every at, allotment in result.allotments {
-    allotment.collection == collections[at]
-      and allotment.risk == scheme.risk(collections[at], allotment.plants)
-  }
-
-  // No collection misses its target while there's room for another of its plants.
-  claim every allotment in result.allotments {
-    allotment.risk <= allotment.collection.target.chance
-      or allotment.collection.plant_space > result.spare
-      or allotment.plants >= max_plants
-  }
-
-  // No other sharing leaves the worst-off collection that misses its target safer.
-  claim every rival: Rival {
-    if result.has_rival(rival) {
-      every allotment in result.allotments { allotment.risk <= rival.level(allotment.collection) }
+  claim if succeeds { result.allotments.size == collections.size }
+  claim if succeeds {
+    every at, allotment in result.allotments {
+      allotment.collection == collections[at]
+        and allotment.risk == scheme.risk(collections[at], allotment.plants)
     }
   }
 
-  var plan = Plan.empty(collections, field, scheme), finder = primed else Finder(scheme)
-  spec empty = plan
+  // No collection misses its target while there's room for another of its plants.
+  claim if succeeds {
+    every allotment in result.allotments {
+      allotment.risk <= allotment.collection.target.chance
+        or allotment.collection.plant_space > result.spare
+        or allotment.plants >= max_plants
+    }
+  }
+
+  // No other sharing leaves the worst-off collection that misses its target safer.
+  claim if succeeds {
+    every rival: Rival {
+      if result.has_rival(rival) {
+        every allotment in result.allotments { allotment.risk <= rival.level(allotment.collection) }
+      }
+    }
+  }
+
+  var plan = Plan.start(collections, field, scheme, least_plants)
+  var finder = primed else Finder(scheme)
+  spec start = plan
   loop {
-    invariant finder.scheme == scheme and plan.continues(empty) and plan.can_afford(plan.plants())
+    invariant finder.scheme == scheme and plan.continues(start) and plan.can_afford(plan.plants())
 
     plan.leap(edit finder)
 

@@ -22,12 +22,18 @@ fn shortfall(collection: Collection, chance: Millionths) -> Millionths {
   if chance > collection.target.chance { chance } else { 0 }
 }
 
-// Tries every sharing, and returns the least that the highest risk among the misses can be.
-fn best_possible(collections: [Collection], room: Int, scheme: Scheme) -> Millionths {
+// Tries every sharing that gives each at least `least` plants, and returns the lowest that the
+// highest risk among the misses can be.
+fn best_possible(
+  collections: [Collection],
+  room: Int,
+  scheme: Scheme,
+  least: Size = 0,
+) -> Millionths {
   first = collections.first() else return 0
   var best: Millionths = percent.million
-  for plants in 0..=room / first.plant_space.units {
-    others = best_possible(collections[1..], room - plants * first.plant_space.units, scheme)
+  for plants in least..=room / first.plant_space.units {
+    others = best_possible(collections[1..], room - plants * first.plant_space.units, scheme, least)
     best = min(best, max(shortfall(first, scheme.risk(first, plants)), others))
   }
 
@@ -57,8 +63,14 @@ test "no collection gets more than its target needs" (samples: [Sample; 4], room
 }
 
 // Gives out every plant singly, with no leaps.
-fn plant_by_plant(collections: [Collection], field: Space, scheme: Scheme) -> List<Int> {
-  var plants = List.filled(collections.size, 0), spare: Amount = field
+fn plant_by_plant(
+  collections: [Collection],
+  field: Space,
+  scheme: Scheme,
+  least: Size = 0,
+) -> List<Int> {
+  var plants = List.filled(collections.size, Int(least)), spare: Amount = field
+  for collection in collections { spare -= collection.plant_space * least }
   loop {
     var candidates = List<(Int, Int, Int)>()
     for at, collection in collections {
@@ -134,8 +146,8 @@ test "past 100 plants or 20 regrowings, each verdict is the one that tracing anc
   }
 }
 
-fn plants_given(samples: [Sample], field: Space) -> List<Int> {
-  plan = share(collections_of(samples), field, Scheme { harvest: :one_seed, regrowings: 3 })
+fn plants_given(samples: [Sample], field: Space, least: LeastPlants = 0) -> List<Int> {
+  plan = share(collections_of(samples), field, Scheme { harvest: :one_seed, regrowings: 3 }, least)
   plan.allotments.map(each => Int(each.plants))
 }
 
@@ -155,3 +167,69 @@ expect plants_given([hopeless, common], 2) == [1, 1]
 
 // Space that's too small for a large plant goes to a smaller one.
 expect plants_given([Sample { ..rare, spread: 3 }, common], 9) == [1, 2]
+
+// All get the least plants, even with a target that's met sooner or by none, and however large.
+expect plants_given([common, rare], 100, least: 4) == [4, 7]
+expect plants_given([Sample { ..rare, strictness: 0 }], 100, least: 4) == [4]
+expect plants_given([Sample { ..common, spread: 3 }, rare], 25, least: 4) == [4, 5]
+expect plants_given([], 0, least: 1000) == []
+
+// They may fill the field exactly, but no more.
+expect plants_given([common, rare], 2000, least: 1000) == [1000, 1000]
+expect plants_given([common, rare], 1999.9999, least: 1000) fails Crowded { room: 999 }
+expect plants_given([common], 0, least: 1) fails Crowded { room: 0 }
+
+test "least plants whose space is far too large for 64 bits are refused" {
+  most = Amount.units(Int.max_value())
+  huge = collections_of([common, rare]).map(each => Collection { ..each, plant_space: most })
+  scheme = Scheme { harvest: :one_seed, regrowings: 1 }
+  expect share(huge, most, scheme, 1000) fails Crowded { room: 0 }
+  expect share(huge[..1], most, scheme, 2) fails Crowded { room: 1 }
+}
+
+type Few = Int where 1 <= it <= 6
+
+// Just the space for `least` plants of each.
+fn space_for(least: Size, collections: [Collection]) -> Space {
+  Amount.units(collections.sum(each => least * each.plant_space.units))
+}
+
+test "after the least plants, the rest go out one by one, and only where they're needed" (
+  samples: [Sample; 4],
+  least: Few,
+  room: Room,
+  harvest: Harvest,
+) {
+  collections = collections_of(samples)
+  scheme = Scheme { harvest, regrowings: 1 }
+  field = space_for(least, collections) + Amount.units(room * 12_500)
+  plan = share(collections, field, scheme, least)
+  expect plan.allotments.map(each => Int(each.plants))
+    == plant_by_plant(collections, field, scheme, least)
+  for each in plan.allotments {
+    expect each.plants == least
+      or scheme.risk(each.collection, each.plants - 1) > each.collection.target.chance
+  }
+}
+
+test "no other sharing that gives all the least plants leaves the worst-off safer" (
+  samples: [Sample; 3],
+  least: Few,
+  room: Room,
+  harvest: Harvest,
+) {
+  collections = collections_of(samples)
+  scheme = Scheme { harvest, regrowings: 1 }
+  field = space_for(least, collections) + Amount.units(room * 2_500)
+  plan = share(collections, field, scheme, least)
+  worst = plan.allotments.map(each => shortfall(each.collection, each.risk)).max()
+  expect worst == best_possible(collections, field.units, scheme, least)
+}
+
+test "a field that's just too small for the least plants has room for one fewer" (
+  samples: [Sample; 3],
+  least: Few,
+) {
+  field = space_for(least, collections_of(samples)) - 0.0001
+  expect plants_given(samples, field, least) fails Crowded { room } and room == least - 1
+}

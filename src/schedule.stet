@@ -65,12 +65,20 @@ fn requests(stocks: [Stock], edit finder: Finder) -> List<Request> {
 }
 
 fn season(year: Year, stocks: [Stock], booked: [Year], field: Space, finder: Finder) -> Season {
-  claim result.year == year and result.plan.field == field and result.plan.scheme == finder.scheme
-  claim every at, own_year in booked { own_year != year or result.positions.has(at) }
-  claim every row, at in result.positions {
-    at < min(booked.size, stocks.size)
-      and booked[at] == year
-      and result.plan.allotments[row].collection == stocks[at].collection
+  claim if succeeds {
+    result.year == year and result.plan.field == field and result.plan.scheme == finder.scheme
+  }
+
+  claim if succeeds {
+    every at, own_year in booked { own_year != year or result.positions.has(at) }
+  }
+
+  claim if succeeds {
+    every row, at in result.positions {
+      at < min(booked.size, stocks.size)
+        and booked[at] == year
+        and result.plan.allotments[row].collection == stocks[at].collection
+    }
   }
 
   var positions = List<Size>()
@@ -79,22 +87,26 @@ fn season(year: Year, stocks: [Stock], booked: [Year], field: Space, finder: Fin
   }
 
   collections = positions.map(at => stocks[at].collection)
-  Season { year, positions, plan: plan.share(collections, field, finder.scheme, finder) }
+  Season { year, positions, plan: plan.share(collections, field, finder.scheme, primed: finder) }
 }
 
 pub fn spread(stocks: [Stock], field: Space, scheme: Scheme, from: Year) -> Schedule {
-  claim result.stocks == stocks and result.scheme == scheme
+  claim if succeeds { result.stocks == stocks and result.scheme == scheme }
 
   // No year is before the first. None is too late for a collection's seed, unless that's overdue.
-  claim every each in result.seasons {
-    each.year >= from and every at in each.positions {
-      each.year <= stocks[at].regrow_by or stocks[at].regrow_by < from and each.year == from
+  claim if succeeds {
+    every each in result.seasons {
+      each.year >= from and every at in each.positions {
+        each.year <= stocks[at].regrow_by or stocks[at].regrow_by < from and each.year == from
+      }
     }
   }
 
   // No year's planting exceeds the field.
-  claim every each in result.seasons {
-    each.plan.field == field and plan.planted(each.plan.allotments) <= field.units
+  claim if succeeds {
+    every each in result.seasons {
+      each.plan.field == field and plan.planted(each.plan.allotments) <= field.units
+    }
   }
 
   var finder = Finder(scheme)
