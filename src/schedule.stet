@@ -4,7 +4,7 @@ import parallel
 import ./booking { Need, Request }
 import ./collection { Space, Stock }
 import ./needs { Finder, Goal }
-import ./plan { Allotment, Plan }
+import ./plan { Allotment, Crowded, LeastPlants, Plan }
 import ./plot { max_plants }
 import ./scheme { Scheme }
 import ./year { Year }
@@ -51,7 +51,14 @@ pub type Schedule {
     }
   }
 
-fn requests(stocks: [Stock], edit finder: Finder) -> List<Request> {
+// The collections that are booked in `year` have no room for their least plants.
+pub data CrowdedYear { year: Year, crowded: Crowded }
+
+pub CrowdedYear is Shown {
+  fn text(self) -> LogLine { "in {Int(@year)}, {@crowded}" }
+}
+
+fn requests(stocks: [Stock], least_plants: LeastPlants, edit finder: Finder) -> List<Request> {
   claim finder.scheme == old finder.scheme and result.size == stocks.size
   claim every at, stock in stocks { result[at].regrow_by == stock.regrow_by }
 
@@ -60,11 +67,19 @@ fn requests(stocks: [Stock], edit finder: Finder) -> List<Request> {
   fewest = finder.fewest_plants(goals)
   List.filled_by(stocks.size, at => Request {
     regrow_by: stocks[at].regrow_by,
-    need: i128(fewest[at] else max_plants) * stocks[at].collection.plant_space.units,
+    need: i128(max(fewest[at] else max_plants, least_plants))
+      * stocks[at].collection.plant_space.units,
   })
 }
 
-fn season(year: Year, stocks: [Stock], booked: [Year], field: Space, finder: Finder) -> Season {
+fn season(
+  year: Year,
+  stocks: [Stock],
+  booked: [Year],
+  field: Space,
+  least_plants: LeastPlants,
+  finder: Finder,
+) -> Season {
   claim if succeeds {
     result.year == year and result.plan.field == field and result.plan.scheme == finder.scheme
   }
@@ -87,10 +102,21 @@ fn season(year: Year, stocks: [Stock], booked: [Year], field: Space, finder: Fin
   }
 
   collections = positions.map(at => stocks[at].collection)
-  Season { year, positions, plan: plan.share(collections, field, finder.scheme, primed: finder) }
+  shared = plan.share(collections, field, finder.scheme, least_plants, finder) catch crowded {
+    fail CrowdedYear { year, crowded }
+  }
+
+  Season { year, positions, plan: shared }
 }
 
-pub fn spread(stocks: [Stock], field: Space, scheme: Scheme, from: Year) -> Schedule {
+// Fails with the earliest year that's crowded, if there is one.
+pub fn spread(
+  stocks: [Stock],
+  field: Space,
+  scheme: Scheme,
+  from: Year,
+  least_plants: LeastPlants = 0,
+) -> Schedule {
   claim if succeeds { result.stocks == stocks and result.scheme == scheme }
 
   // No year is before the first. None is too late for a collection's seed, unless that's overdue.
@@ -110,12 +136,12 @@ pub fn spread(stocks: [Stock], field: Space, scheme: Scheme, from: Year) -> Sche
   }
 
   var finder = Finder(scheme)
-  booked = booking.book(requests(stocks, edit finder), field, from)
+  booked = booking.book(requests(stocks, least_plants, edit finder), field, from)
   var years = booked.sorted()
   years.dedup()
 
   // One year has too few collections to keep every core busy.
-  seasons = parallel.map(years, year => season(year, stocks, booked, field, finder))
+  seasons = parallel.map(years, year => season(year, stocks, booked, field, least_plants, finder))
   Schedule { stocks, scheme, seasons, finder }
 }
 

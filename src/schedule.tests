@@ -21,9 +21,9 @@ fn stocks_of(samples: [Sample]) -> List<Stock> {
   })
 }
 
-// Counts up from no plants.
-fn counted_need(collection: Collection, scheme: Scheme) -> Int {
-  var plants = 0
+// Counts up from the least plants.
+fn counted_need(collection: Collection, scheme: Scheme, least: LeastPlants) -> Int {
+  var plants: Int = least
   while scheme.risk(collection, plants) > collection.target.chance { plants += 1 }
   plants * collection.plant_space.units
 }
@@ -33,12 +33,13 @@ test "each year has the plan for those that are booked in it, and every miss is 
   room: Room,
   harvest: Harvest,
 ) {
+  least = each(0, 1, 3)
   stocks = stocks_of(samples)
   scheme = Scheme { harvest, regrowings: 1 }
-  field = Amount(room)
+  field = Amount(room + 4 * least)
   booked = booking.book(
     stocks.map(each => {
-      Request { regrow_by: each.regrow_by, need: counted_need(each.collection, scheme) }
+      Request { regrow_by: each.regrow_by, need: counted_need(each.collection, scheme, least) }
     }),
     field,
     2027,
@@ -52,15 +53,24 @@ test "each year has the plan for those that are booked in it, and every miss is 
     }
 
     if own.is_empty() { continue }
-    alone = plan.share(own, field, scheme)
+    one_of_each = own.sum(each => each.plant_space.units)
+    if least * one_of_each > field.units {
+      expect spread(stocks, field, scheme, 2027, least) fails refusal
+        and refusal
+          == CrowdedYear { year: Year(year), crowded: Crowded { room: field.units / one_of_each } }
+      return
+    }
+
+    alone = plan.share(own, field, scheme, least)
     expected.push((year, alone.allotments))
     for miss in alone.misses() { missed.push((-miss.risk, miss.collection.name, year)) }
 
     // A year whose needs fit has no miss.
-    expect alone.misses().is_empty() == (own.sum(each => counted_need(each, scheme)) <= field.units)
+    expect alone.misses().is_empty()
+      == (own.sum(each => counted_need(each, scheme, least)) <= field.units)
   }
 
-  schedule = spread(stocks, field, scheme, 2027)
+  schedule = spread(stocks, field, scheme, 2027, least)
   expect schedule.seasons.map(each => (Int(each.year), each.plan.allotments)) == expected
   expect schedule.misses()
       .map(each => (-each.allotment.risk, each.allotment.collection.name, Int(each.year)))
@@ -83,8 +93,12 @@ fn hopeless(plant_space: PlantSpace) -> Stock {
   Stock { ..stock, collection: Collection { ..stock.collection, frequency, plant_space } }
 }
 
-fn positions_by_year(stocks: [Stock], field: Space) -> List<(Int, List<Size>)> {
-  spread(stocks, field, usual, 2027).seasons.map(each => (Int(each.year), each.positions))
+fn positions_by_year(
+  stocks: [Stock],
+  field: Space,
+  least: LeastPlants = 0,
+) -> List<(Int, List<Size>)> {
+  spread(stocks, field, usual, 2027, least).seasons.map(each => (Int(each.year), each.positions))
 }
 
 test "a collection that needs more plants than a plan can give counts as just that many" {
@@ -96,4 +110,24 @@ test "a collection that needs more plants than a plan can give counts as just th
 test "needs that are far too large for 64 bits are still told apart" {
   stocks = [1, 2, 0].map(less => hopeless(Amount.units(Int.max_value() - less)))
   expect positions_by_year(stocks, Amount.units(Int.max_value())) == [(2027, [0, 1]), (2028, [2])]
+}
+
+test "a need is the space for the least plants if that's more, even with a target of 100%" {
+  stocks = stocks_of([Sample { ..common, strictness: 2, spread: 2 }, common])
+  expect positions_by_year(stocks, 60, least: 10) == [(2028, [0, 1])]
+  expect positions_by_year(stocks, 59, least: 10) == [(2027, [1]), (2028, [0])]
+}
+
+test "needs that the least plants make equal are booked as listed" {
+  stocks = stocks_of([common, Sample { ..common, rarity: 2 }])
+  expect positions_by_year(stocks, 7) == [(2027, [0]), (2028, [1])]
+  expect positions_by_year(stocks, 7, least: 6) == [(2027, [1]), (2028, [0])]
+}
+
+test "the earliest year that can't hold the least plants is the one that's named" {
+  stocks = stocks_of(List.filled(5, Sample { ..common, by: 2029 }))
+  expect positions_by_year(stocks, 19, least: 10) fails CrowdedYear {
+    year: 2028,
+    crowded: Crowded { room: 9 },
+  }
 }
