@@ -3,7 +3,7 @@ import cli
 import io
 import system
 import ./collection { Listing, Space, Target }
-import ./plan
+import ./plan { LeastPlants }
 import ./plot { Frequency, Harvest, Plot, Pollination }
 import ./report
 import ./schedule
@@ -52,6 +52,7 @@ data Field {
   target: Target = Target { chance: 50_000 },  // the highest chance of loss, where FILE gives none
   regrowings: Size = usual_regrowings,  // how many times the seed is regrown
   harvest: Harvest = :one_seed,  // how seed is kept for the next planting
+  least_plants: LeastPlants = 0,  // for every collection, even if fewer would meet its target
 }
 
 Field is cli.Cli {
@@ -117,7 +118,7 @@ fn run_plan(file: cli.File, field: Field) -> u8 {
     known,
     text => collection.read_list(text, field.target),
     collections => {
-      shared = plan.share(collections, field.space, field.scheme())
+      shared = plan.share(collections, field.space, field.scheme(), field.least_plants)
       Answer { text: report.field_plan(shared), meets_targets: shared.misses().is_empty() }
     },
   )
@@ -130,7 +131,7 @@ fn run_schedule(file: cli.File, field: Field, from: Year) -> u8 {
     known,
     text => collection.read_stocks(text, field.target),
     stocks => {
-      spread = schedule.spread(stocks, field.space, field.scheme(), from)
+      spread = schedule.spread(stocks, field.space, field.scheme(), from, field.least_plants)
       Answer { text: report.field_schedule(spread), meets_targets: spread.misses().is_empty() }
     },
   )

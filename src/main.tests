@@ -651,3 +651,225 @@ test "plan still ignores regrow_by, and has no --from" with scenarios {
     expect is_refusal(plan_for(dated_list, "--space 250 --from 2027"), ["--from"])
   })
 }
+
+const common_list = """
+  name,frequency,pollination,target
+  Wheat,50%,self,
+  Bean,10%,self,
+  Barley,5%,self,
+  Flax,20%,self,100%
+  """
+
+test "every collection gets the least plants, even with a target of 100%" with scenarios {
+  expected = """
+    Plan for 5 regrowings with one seed per plant
+    Space: 149 planted and 51 spare, of 200
+
+    collection  pollination  frequency  plants  space  loss pooled  loss one seed  target
+    Wheat       self               50%      30     30      0.5123%        0.0001%      5%
+    Bean        self               10%      30     30     42.0316%        4.2392%      5%
+    Barley      self                5%      59     59     44.0078%        4.8495%      5%
+    Flax        self               20%      30     30     16.4066%        0.1238%    100%
+
+    Every collection meets its target.
+
+    """
+  with_tool(() => {
+    expect plan_for(common_list, "--space 200 --least-plants 30")
+      == CommandResult { stdout: expected }
+  })
+}
+
+test "least plants of 0 give the same plan as none do" with scenarios {
+  option = each("--least-plants 0", "")
+  expected = """
+    Plan for 5 regrowings with one seed per plant
+    Space: 93 planted and 107 spare, of 200
+
+    collection  pollination  frequency  plants  space  loss pooled  loss one seed  target
+    Wheat       self               50%       5      5     33.8323%        3.1250%      5%
+    Bean        self               10%      29     29     43.2173%        4.7102%      5%
+    Barley      self                5%      59     59     44.0078%        4.8495%      5%
+    Flax        self               20%       0      0    100.0000%      100.0000%    100%
+
+    Every collection meets its target.
+
+    """
+  with_tool(() => {
+    expect plan_for(common_list, "--space 200 {option}") == CommandResult { stdout: expected }
+  })
+}
+
+test "the least plants come first, even if the worst-off is then less safe" with scenarios {
+  text = """
+    name,frequency,pollination,plant_space
+    Squash,50%,self,2
+    Bean,10%,self,0.5
+    Barley,4%,self,0.25
+    Oat,5%,self,0.25
+    """
+  expected = """
+    Plan for 5 regrowings with one seed per plant
+    Space: 70 planted and 0 spare, of 70
+
+    collection  pollination  frequency  plants  space  loss pooled  loss one seed  target
+    Squash      self               50%      20     40      2.7704%        0.0001%      5%
+    Bean        self               10%      20     10     55.5056%       12.1577%      5%
+    Barley      self                4%      44     11     61.2049%       16.5934%      5%
+    Oat         self                5%      36      9     60.2400%       15.7780%      5%
+
+    3 collections miss their targets:
+
+    collection      loss  target  plants  plants needed
+    Barley      16.5934%      5%      44             74
+    Oat         15.7780%      5%      36             59
+    Bean        12.1577%      5%      20             29
+
+    """
+  with_tool(() => {
+    expect plan_for(text, "--space 70 --least-plants 20")
+      == CommandResult { exit_code: 1, stdout: expected }
+  })
+}
+
+test "the least plants go with a pooled harvest and crossing plants too" with scenarios {
+  text = """
+    name,frequency,pollination
+    Maize,3/4,cross
+    Pea,1/3,self
+    """
+  expected = """
+    Plan for 2 regrowings with a pooled harvest
+    Space: 22 planted and 18 spare, of 40
+
+    collection  pollination  frequency  plants  space  loss pooled  loss one seed  target
+    Maize       cross              75%       6      6      0.0889%        0.0294%      5%
+    Pea         self               1/3      16     16      4.9288%        0.1523%      5%
+
+    Every collection meets its target.
+
+    """
+  with_tool(() => {
+    expect plan_for(text, "--space 40 --least-plants 6 --harvest pooled --regrowings 2")
+      == CommandResult { stdout: expected }
+  })
+}
+
+test "schedule books space for the least plants" with scenarios {
+  text = """
+    name,frequency,pollination,regrow_by
+    Wheat,50%,self,2029
+    Lentil,20%,self,2029
+    Bean,10%,self,2029
+    Barley,5%,self,2029
+    Teff,20%,self,2020
+    """
+  expected = """
+    Schedule for 5 regrowings with one seed per plant
+
+    2027: 30 planted and 80 spare, of 110
+
+    collection  pollination  frequency  plants  space  loss pooled  loss one seed  target  regrow by
+    Teff        self               20%      30     30     16.4066%        0.1238%      5%       2020
+
+    2028: 60 planted and 50 spare, of 110
+
+    collection  pollination  frequency  plants  space  loss pooled  loss one seed  target  regrow by
+    Lentil      self               20%      30     30     16.4066%        0.1238%      5%       2029
+    Bean        self               10%      30     30     42.0316%        4.2392%      5%       2029
+
+    2029: 89 planted and 21 spare, of 110
+
+    collection  pollination  frequency  plants  space  loss pooled  loss one seed  target  regrow by
+    Wheat       self               50%      30     30      0.5123%        0.0001%      5%       2029
+    Barley      self                5%      59     59     44.0078%        4.8495%      5%       2029
+
+    Every collection meets its target.
+
+    """
+  with_tool(() => {
+    expect schedule_for(text, "--space 110 --from 2027 --least-plants 30")
+      == CommandResult { stdout: expected }
+  })
+}
+
+test "a year that's booked past the field still gives each the least plants" with scenarios {
+  text = """
+    name,frequency,pollination,regrow_by
+    Wheat,50%,self,2027
+    Barley,5%,self,2027
+    Bean,10%,self,2031
+    """
+  expected = """
+    Schedule for 5 regrowings with one seed per plant
+
+    2027: 70 planted and 0 spare, of 70
+
+    collection  pollination  frequency  plants  space  loss pooled  loss one seed  target  regrow by
+    Wheat       self               50%      20     20      2.7704%        0.0001%      5%       2027
+    Barley      self                5%      50     50     49.7614%        7.6945%      5%       2027
+
+    2031: 29 planted and 41 spare, of 70
+
+    collection  pollination  frequency  plants  space  loss pooled  loss one seed  target  regrow by
+    Bean        self               10%      29     29     43.2173%        4.7102%      5%       2031
+
+    1 collection misses its target:
+
+    collection     loss  target  plants  plants needed  year
+    Barley      7.6945%      5%      50             59  2027
+
+    """
+  with_tool(() => {
+    expect schedule_for(text, "--space 70 --from 2027 --least-plants 20")
+      == CommandResult { exit_code: 1, stdout: expected }
+  })
+}
+
+test "least plants that aren't a whole number from 0 to 1000 are refused" with scenarios {
+  option = "--least-plants {each("1001", "2.5", "5.0", "-1", "ten", "10%", "1e2", "")}"
+  with_tool(() => {
+    expect is_refusal(plan_for(common_list, "--space 9000 {option}"), ["--least-plants"])
+    expect is_refusal(schedule_for(dated_list, "--space 9000 --from 2027 {option}"), [
+      "--least-plants",
+    ])
+  })
+}
+
+test "1000 least plants may fill the field, but a plan that would exceed it is refused"
+    with scenarios {
+  message = "regrow: mine.csv: "
+    + "the field has room for 999 plants of each collection, which is below --least-plants\n"
+  with_tool(() => {
+    expect plan_for(common_list, "--space 4000 --least-plants 1000").stdout
+      .contains("4000 planted and 0 spare")
+    expect plan_for(common_list, "--space 3999.9999 --least-plants 1000")
+      == CommandResult { exit_code: 2, stderr: message }
+  })
+}
+
+// Bean and Teff both have only 2027.
+test "so is a schedule with a year that would exceed it" with scenarios {
+  message = "regrow: mine.csv: in 2027, "
+    + "the field has room for 50 plants of each collection, which is below --least-plants\n"
+  with_tool(() => {
+    expect schedule_for(dated_list, "--space 100 --from 2027 --least-plants 51")
+      == CommandResult { exit_code: 2, stderr: message }
+  })
+}
+
+test "the help of plan and schedule describes the least plants" with scenarios {
+  command = each("plan", "schedule")
+  with_tool(() => {
+    help = run_command("{command} --help").stdout
+    expect help.contains("--least-plants N") and help.contains("(0 to 1000) (0 by default)")
+  })
+}
+
+test "compare and counts don't take them" with scenarios {
+  command = each("compare", "counts")
+  with_tool(() => {
+    outcome = run_command("{command} --frequency 5% --pollination self --plants 2 --least-plants 1")
+    expect is_refusal(outcome, ["--least-plants"])
+  })
+}
