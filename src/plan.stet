@@ -46,6 +46,9 @@ pub type Plan {
   // The plan never exceeds the field, since what's spare can't be negative.
   claim planted(@allotments) + @spare.units == @field.units
 
+  // Every collection has at least the least plants.
+  claim every allotment in @allotments { allotment.plants >= @least_plants }
+
   // Each risk is the exact chance of loss for the plants that are given, rounded up.
   claim every allotment in @allotments {
     @scheme.is_risk(allotment.collection, allotment.plants, allotment.risk)
@@ -64,14 +67,14 @@ pub spec fn capacity(field: Space, collection: Collection) -> Int {
   field.units / collection.plant_space.units
 }
 
-// The rival shares the same field among the same collections. It only counts if more plants never
-// raise their risks, as far as a search may look.
+// The rival shares the same field among the same collections, and gives each the least plants or
+// more. It only counts if more plants never raise their risks, as far as a search may look.
 pub spec fn Plan.has_rival(self, rival: Rival) -> Bool {
   planted(rival.allotments) <= @field.units
     and rival.allotments.size == @allotments.size
     and every at, allotment in rival.allotments {
       allotment.collection == @allotments[at].collection
-        and allotment.plants <= max_plants
+        and @least_plants <= allotment.plants <= max_plants
         and @scheme.meets(allotment.collection, allotment.plants, rival.level(allotment.collection))
         and @scheme.never_rises(allotment.collection, 2 * capacity(@field, allotment.collection))
     }
@@ -83,6 +86,12 @@ fn Plan.start(
   scheme: Scheme,
   least_plants: LeastPlants,
 ) -> Plan {
+  claim if succeeds {
+    every at, allotment in result.allotments {
+      allotment.collection == collections[at] and allotment.plants == least_plants
+    }
+  }
+
   one_of_each = collections.sum(each => i128(each.plant_space.units))
   taken = least_plants * one_of_each
   if taken > field.units { fail Crowded { room: Size(field.units / one_of_each) } }
@@ -91,6 +100,7 @@ fn Plan.start(
     Allotment { collection, plants: least_plants, risk: scheme.risk(collection, least_plants) }
   })
 
+  proof evenly_planted(allotments, collections, least_plants, collections.size)
   Plan { field, scheme, least_plants, allotments, spare: field - Amount.units(Int(taken)) }
 }
 
@@ -268,7 +278,12 @@ pub fn share(
   take primed: Finder? = none,
 ) -> Plan {
   proved require primed is not some(given) or given.scheme == scheme
-  claim if succeeds { result.field == field and result.scheme == scheme }
+
+  // It's refused just when the least plants alone would exceed the field.
+  claim fails == (least_plants * collections.sum(each => each.plant_space.units) > field.units)
+  claim if succeeds {
+    result.field == field and result.scheme == scheme and result.least_plants == least_plants
+  }
 
   // Every collection is in the plan, and its risk is the one for the plants that it's given.
   claim if succeeds { result.allotments.size == collections.size }
@@ -288,7 +303,8 @@ pub fn share(
     }
   }
 
-  // No other sharing leaves the worst-off collection that misses its target safer.
+  // No other sharing that gives all the least plants leaves the worst-off collection that misses
+  // its target safer.
   claim if succeeds {
     every rival: Rival {
       if result.has_rival(rival) {
@@ -300,6 +316,7 @@ pub fn share(
   var plan = Plan.start(collections, field, scheme, least_plants)
   var finder = primed else Finder(scheme)
   spec start = plan
+  proof every_rival_leads(plan)
   loop {
     invariant finder.scheme == scheme and plan.continues(start) and plan.can_afford(plan.plants())
 

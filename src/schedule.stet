@@ -84,6 +84,8 @@ fn season(
     result.year == year and result.plan.field == field and result.plan.scheme == finder.scheme
   }
 
+  claim if succeeds { result.plan.least_plants == least_plants }
+
   claim if succeeds {
     every at, own_year in booked { own_year != year or result.positions.has(at) }
   }
@@ -133,6 +135,11 @@ pub fn spread(
     every each in result.seasons {
       each.plan.field == field and plan.planted(each.plan.allotments) <= field.units
     }
+  }
+
+  // Each year is shared with the same least plants, and so every collection has that many.
+  claim if succeeds {
+    every each in result.seasons { each.plan.least_plants == least_plants }
   }
 
   var finder = Finder(scheme)

@@ -52,6 +52,25 @@ proof fn no_extra_space(allotments: [Allotment], wanted: [Size], at: Int) {
   if 0 <= at < allotments.size { no_extra_space(allotments, wanted, at + 1) }
 }
 
+proof fn evenly_planted(allotments: [Allotment], collections: [Collection], plants: Int, end: Int) {
+  require 0 <= end <= allotments.size == collections.size
+  require every at, allotment in allotments {
+    allotment.collection == collections[at] and allotment.plants == plants
+  }
+
+  decreases end
+  claim planted(allotments[..end])
+    == plants * collections[..end].sum(each => each.plant_space.units)
+
+  if end > 0 { evenly_planted(allotments, collections, plants, end - 1) }
+}
+
+// At the start, no collection has more plants than any rival gives it.
+proof fn every_rival_leads(plan: Plan) {
+  require every allotment in plan.allotments { allotment.plants == plan.least_plants }
+  claim plan.can_afford(plan.plants())
+}
+
 proof fn within_field(plan: Plan, at: Int) {
   require 0 <= at < plan.allotments.size
 
@@ -228,10 +247,11 @@ proof fn one_more_plant(plan: Plan, rival: Rival, at: Int, wanted: [Size]) {
   }
 }
 
-// The plan has the same field, scheme and collections, and so the same rivals.
+// The plan has the same field, scheme, least plants and collections, and so the same rivals.
 spec fn Plan.continues(self, earlier: Plan) -> Bool {
   @field == earlier.field
     and @scheme == earlier.scheme
+    and @least_plants == earlier.least_plants
     and @allotments.size == earlier.allotments.size
     and every at, allotment in @allotments {
       allotment.collection == earlier.allotments[at].collection
