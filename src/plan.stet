@@ -80,6 +80,14 @@ pub spec fn Plan.has_rival(self, rival: Rival) -> Bool {
     }
 }
 
+// The space that's left once every collection has the least plants.
+pub fn spare_at_start(collections: [Collection], field: Space, least_plants: LeastPlants) -> Space {
+  one_of_each = collections.sum(each => i128(each.plant_space.units))
+  taken = least_plants * one_of_each
+  if taken > field.units { fail Crowded { room: Size(field.units / one_of_each) } }
+  field - Amount.units(Int(taken))
+}
+
 fn Plan.start(
   collections: [Collection],
   field: Space,
@@ -92,16 +100,13 @@ fn Plan.start(
     }
   }
 
-  one_of_each = collections.sum(each => i128(each.plant_space.units))
-  taken = least_plants * one_of_each
-  if taken > field.units { fail Crowded { room: Size(field.units / one_of_each) } }
-
+  spare = spare_at_start(collections, field, least_plants)
   allotments = parallel.map(collections, collection => {
     Allotment { collection, plants: least_plants, risk: scheme.risk(collection, least_plants) }
   })
 
   proof evenly_planted(allotments, collections, least_plants, collections.size)
-  Plan { field, scheme, least_plants, allotments, spare: field - Amount.units(Int(taken)) }
+  Plan { field, scheme, least_plants, allotments, spare }
 }
 
 spec fn Plan.is_most_vulnerable(self, at: Int) -> Bool {

@@ -72,6 +72,28 @@ fn requests(stocks: [Stock], least_plants: LeastPlants, edit finder: Finder) -> 
   })
 }
 
+fn positions_in(year: Year, booked: [Year]) -> List<Size> {
+  var positions = List<Size>()
+  for at, own_year in booked {
+    if own_year == year { positions.push(at) }
+  }
+
+  positions
+}
+
+fn check_room(
+  year: Year,
+  stocks: [Stock],
+  booked: [Year],
+  field: Space,
+  least_plants: LeastPlants,
+) {
+  collections = positions_in(year, booked).map(at => stocks[at].collection)
+  _ = plan.spare_at_start(collections, field, least_plants) catch crowded {
+    fail CrowdedYear { year, crowded }
+  }
+}
+
 fn season(
   year: Year,
   stocks: [Stock],
@@ -80,32 +102,19 @@ fn season(
   least_plants: LeastPlants,
   finder: Finder,
 ) -> Season {
-  claim if succeeds {
-    result.year == year and result.plan.field == field and result.plan.scheme == finder.scheme
+  claim result.year == year and result.plan.field == field and result.plan.scheme == finder.scheme
+  claim result.plan.least_plants == least_plants
+  claim every at, own_year in booked { own_year != year or result.positions.has(at) }
+  claim every row, at in result.positions {
+    at < min(booked.size, stocks.size)
+      and booked[at] == year
+      and result.plan.allotments[row].collection == stocks[at].collection
   }
 
-  claim if succeeds { result.plan.least_plants == least_plants }
-
-  claim if succeeds {
-    every at, own_year in booked { own_year != year or result.positions.has(at) }
-  }
-
-  claim if succeeds {
-    every row, at in result.positions {
-      at < min(booked.size, stocks.size)
-        and booked[at] == year
-        and result.plan.allotments[row].collection == stocks[at].collection
-    }
-  }
-
-  var positions = List<Size>()
-  for at, own_year in booked {
-    if own_year == year { positions.push(at) }
-  }
-
+  positions = positions_in(year, booked)
   collections = positions.map(at => stocks[at].collection)
-  shared = plan.share(collections, field, finder.scheme, least_plants, finder) catch crowded {
-    fail CrowdedYear { year, crowded }
+  shared = plan.share(collections, field, finder.scheme, least_plants, finder) catch _ {
+    panic("the year's room has been checked")
   }
 
   Season { year, positions, plan: shared }
@@ -142,13 +151,23 @@ pub fn spread(
     every each in result.seasons { each.plan.least_plants == least_plants }
   }
 
+  // Only the least plants can have a schedule refused.
+  claim if fails { least_plants > 0 }
+
   var finder = Finder(scheme)
   booked = booking.book(requests(stocks, least_plants, edit finder), field, from)
   var years = booked.sorted()
   years.dedup()
 
+  // This comes first, since sharing the other years could take minutes.
+  for year in years { check_room(year, stocks, booked, field, least_plants) }
+
   // One year has too few collections to keep every core busy.
   seasons = parallel.map(years, year => season(year, stocks, booked, field, least_plants, finder))
+  prove every at, year in booked {
+    years.find(year) is some(index) and seasons[index].positions.has(at)
+  }
+
   Schedule { stocks, scheme, seasons, finder }
 }
 
