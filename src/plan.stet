@@ -49,6 +49,12 @@ pub type Plan {
   // Every collection has at least the least plants.
   claim every allotment in @allotments { allotment.plants >= @least_plants }
 
+  // None has more than that unless it would miss its target with one fewer.
+  claim every allotment in @allotments {
+    allotment.plants == @least_plants
+      or needs_all(allotment.collection, allotment.plants, @field, @scheme)
+  }
+
   // Each risk is the exact chance of loss for the plants that are given, rounded up.
   claim every allotment in @allotments {
     @scheme.is_risk(allotment.collection, allotment.plants, allotment.risk)
@@ -65,6 +71,13 @@ pub spec fn Rival.level(self, collection: Collection) -> Int {
 // The plants that a collection could have if the field were all its own.
 pub spec fn capacity(field: Space, collection: Collection) -> Int {
   field.units / collection.plant_space.units
+}
+
+// One plant fewer wouldn't meet the target, provided that more plants never raise the risk.
+pub spec fn needs_all(collection: Collection, plants: Size, field: Space, scheme: Scheme) -> Bool {
+  plants > 0
+    and not (scheme.meets(collection, plants - 1, collection.target.chance)
+      and scheme.never_rises(collection, 2 * capacity(field, collection)))
 }
 
 // The rival shares the same field among the same collections, and gives each the least plants or
@@ -129,6 +142,7 @@ fn Plan.most_vulnerable(self) -> Size? {
 fn Plan.add_plants(edit self, at: Size, extra: Size) {
   proved require at < @allotments.size
   proved require extra * @allotments[at].collection.plant_space.units <= @spare.units
+  proved require @may_have(at, @allotments[at].plants + extra)
 
   Allotment { collection, plants, .. } = @allotments[at]
   @spare -= collection.plant_space * extra
@@ -173,6 +187,10 @@ fn Plan.plants_at(self, mark: Mark, edit finder: Finder) -> List<Size>? {
       and (not @can_afford(@plants()) or @can_afford(wanted))
   }
 
+  claim if result is some(wanted) {
+    every at, plants in wanted { not @has_room(at, plants) or @may_have(at, plants) }
+  }
+
   to_reach = finder.fewest_plants(@allotments.map(each => each.goal(mark.level, @spare)))
   to_pass = finder.fewest_plants(@allotments.map(each => each.goal(mark.level - 1, @spare)))
   var wanted = List<Size>()
@@ -191,6 +209,10 @@ fn Plan.plants_at(self, mark: Mark, edit finder: Finder) -> List<Size>? {
     marks_are_affordable(self, rival, mark, to_reach, to_pass, wanted)
   }
 
+  prove every at, plants in wanted { not @has_room(at, plants) or @may_have(at, plants) } by {
+    needed_at_mark(self, at, mark, to_reach[at], to_pass[at], plants)
+  }
+
   wanted
 }
 
@@ -203,7 +225,8 @@ fn Plan.growth_to(self, mark: Mark, edit finder: Finder) -> List<Size>? {
   wanted = try @plants_at(mark, edit finder)
   var spare = @spare.units
   for at, plants in wanted {
-    invariant spare >= 0
+    invariant 0 <= spare <= @spare.units
+    invariant every done in 0..at { @has_room(done, wanted[done]) }
     invariant spare - extra_space(@allotments, wanted, at)
       == @spare.units - extra_space(@allotments, wanted, 0)
 

@@ -35,11 +35,25 @@ spec fn Plan.can_afford(self, plants: [Size]) -> Bool {
   }
 }
 
+// The allotment could grow to these plants, if no other did.
+spec fn Plan.has_room(self, at: Int, plants: Size) -> Bool {
+  require 0 <= at < @allotments.size
+
+  plants - @allotments[at].plants <= @spare.units / @allotments[at].collection.plant_space.units
+}
+
+// These plants are the allotment's own, or it needs them all.
+spec fn Plan.may_have(self, at: Int, plants: Size) -> Bool {
+  require 0 <= at < @allotments.size
+
+  plants == @allotments[at].plants or needs_all(@allotments[at].collection, plants, @field, @scheme)
+}
+
 // The plan could go on to give out these plants.
 spec fn Plan.may_leap_to(self, wanted: [Size]) -> Bool {
   wanted.size == @allotments.size
     and extra_space(@allotments, wanted, 0) <= @spare.units
-    and (every at, plants in wanted { plants >= @allotments[at].plants })
+    and (every at, plants in wanted { plants >= @allotments[at].plants and @may_have(at, plants) })
     and (not @can_afford(@plants()) or @can_afford(wanted))
 }
 
@@ -182,6 +196,21 @@ proof fn one_at_mark(
   } else {
     stays_matched(plan, rival, at, ours.plants, plants)
   }
+}
+
+// A mark gives no more plants than one of its searches showed to be needed.
+proof fn needed_at_mark(
+  plan: Plan,
+  at: Int,
+  mark: Mark,
+  reached: Size?,
+  passed: Size?,
+  plants: Size,
+) {
+  require 0 <= at < plan.allotments.size, plan.is_at_mark(at, mark, reached, passed, plants)
+  claim not plan.has_room(at, plants) or plan.may_have(at, plants)
+
+  within_field(plan, at)
 }
 
 proof fn marks_are_affordable(
