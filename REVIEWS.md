@@ -53,3 +53,48 @@ None of these breaks a stated rule, but each could hurt. The lists for 1 to 3 ha
 Two other known gaps were seen again, and the owner has already accepted them. A variant at 0.01%
 takes 99 plants of a field of 100, and leaves one at 10% with a 90% risk. And `counts` for 100,000
 plants passed 4 GB in 6 seconds, when it was stopped.
+
+## 2027-01-09, at 50411fd
+**No bug was found.** The code is as it was for the review above, so this one looked elsewhere.
+
+### What was tried
+- 400 plans and schedules of 30 to 300 collections, against a separate model that gives out one plant
+  at a time. They had up to 1000 least plants, plant spaces from 0.001 to 100, and no regrowings.
+  Every year, plant, space, risk, miss, refusal and exit code agreed.
+- 30,000 lists as a spreadsheet saves them, with shuffled columns, wrapped headings, blank rows, a
+  byte-order mark, and notes full of commas, quotation marks and line breaks. Each gave the same
+  answer as its plain list.
+- 30,000 lists with stray quotation marks in any column but `name`. All but one were refused or read
+  rightly. In that one a mark stood in for a pollination, which is the gap in case 4 above.
+- A search for ordinary frequencies, such as 35/683, whose chance is next to a rounding step. For the
+  39 that it found with 5 to 10 regrowings, the last digit matched a separate model.
+- Up to 20,000 pure lines with thousands of different plant spaces, targets of 0.0001%, and variants
+  at over 90%. Also a sheet with a million blank rows, and one with 16,384 columns. Each run took
+  under 5 seconds.
+- Odd spellings of `--space` and `--target`, repeated options, control characters in names, and a
+  closed or full standard error. The one oddity was that `regrow --help` exits with 101 on a full
+  disk, where a plan exits with 3.
+
+### For the owner to decide
+None of these breaks a stated rule.
+
+1. **If the field can't hold one plant of each, the list's order decides whose seed dies.** Under
+   `name,frequency,pollination,plant_space`, take `Palm,5%,cross,100`, `Bean,10%,self,1` and two more
+   like Bean. With `plan --space 100`, one palm takes the field, at a 94.8516% risk, and the other
+   three get no plants. With Palm listed last, or with `--space 99`, those three all meet their
+   targets and only Palm gets none. The misses are named, but nothing hints at the other plan. It
+   follows the rule for ties, and the worst risk is 100% either way, so the proof that no sharing is
+   safer allows both. Should the smallest plants go first among collections that have none?
+2. **A `--from` year that has passed is accepted with no warning.** Under
+   `name,frequency,pollination,regrow_by`, take three rows like `A,5%,self,2028`, and `D,5%,self,1998`.
+   In 2027, `schedule --space 100 --from 2017` books D in 2017 and another in 2026. It says "Every
+   collection meets its target", and exits with 0. A typing slip could do that, and so could last
+   year's command. Should a past year get a warning?
+3. **Very rarely, one frequency is far slower than its neighbors,** since exact fractions have to
+   decide its last digit. For `A,8.461%,cross`, `plan --space 73 --regrowings 10` took 11 seconds, and
+   at 8.46% it took 1. With 20 regrowings, `compare` took 46 seconds for 99 crossing plants at
+   129/725, and 0.3 for 98. The answers were right. Is that quick enough?
+
+Three gaps that README.md names were tried, and the owner has already accepted them. Needs of 4, 4,
+3, 3, 3 and 3 leave one miss in two years of a field of 10. Numbers under `Area` or `targte` get only
+a warning. And 101 pure lines at 0.029225153539039072 are named as a miss, at 5.0001%.
