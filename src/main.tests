@@ -873,3 +873,66 @@ test "compare and counts don't take them" with scenarios {
     expect is_refusal(outcome, ["--least-plants"])
   })
 }
+
+test "a large plant that's listed first doesn't take the field from small ones" with scenarios {
+  text = """
+    name,frequency,pollination,plant_space
+    Palm,5%,self,100
+    Bean,10%,self,1
+    Pea,10%,self,1
+    Oat,10%,self,1
+    """
+  expected = """
+    Plan for 5 regrowings with one seed per plant
+    Space: 87 planted and 13 spare, of 100
+
+    collection  pollination  frequency  plants  space  loss pooled  loss one seed  target
+    Palm        self                5%       0      0    100.0000%      100.0000%      5%
+    Bean        self               10%      29     29     43.2173%        4.7102%      5%
+    Pea         self               10%      29     29     43.2173%        4.7102%      5%
+    Oat         self               10%      29     29     43.2173%        4.7102%      5%
+
+    1 collection misses its target:
+
+    collection       loss  target  plants  plants needed
+    Palm        100.0000%      5%       0             59
+
+    """
+  with_tool(() => {
+    expect plan_for(text, "--space 100") == CommandResult { exit_code: 1, stdout: expected }
+  })
+}
+
+test "in a schedule's year too, the smallest plants are the first to be sown" with scenarios {
+  text = """
+    name,frequency,pollination,plant_space,regrow_by
+    Fig,50%,self,6,2027
+    Plum,50%,self,4,2027
+    Pear,50%,self,4,2027
+    Vine,50%,self,3,2027
+    """
+  expected = """
+    Schedule for 5 regrowings with one seed per plant
+
+    2027: 10 planted and 0 spare, of 10
+
+    collection  pollination  frequency  plants  space  loss pooled  loss one seed  target  regrow by
+    Fig         self               50%       0      0    100.0000%      100.0000%      5%       2027
+    Plum        self               50%       1      4     50.0000%       50.0000%      5%       2027
+    Pear        self               50%       0      0    100.0000%      100.0000%      5%       2027
+    Vine        self               50%       2      6     49.2188%       25.0000%      5%       2027
+
+    4 collections miss their targets:
+
+    collection       loss  target  plants  plants needed  year
+    Fig         100.0000%      5%       0              5  2027
+    Pear        100.0000%      5%       0              5  2027
+    Plum         50.0000%      5%       1              5  2027
+    Vine         25.0000%      5%       2              5  2027
+
+    """
+  with_tool(() => {
+    expect schedule_for(text, "--space 10 --from 2027")
+      == CommandResult { exit_code: 1, stdout: expected }
+  })
+}
