@@ -93,6 +93,18 @@ pub spec fn Plan.has_rival(self, rival: Rival) -> Bool {
     }
 }
 
+// How many of the collections that need a plant have one. Only a target of 100% is met with none.
+pub spec fn rescued(allotments: [Allotment]) -> Int {
+  allotments.count(each => each.plants > 0 and each.collection.target.chance < percent.million)
+}
+
+// The other allotments share the same field among the same collections, in any way at all.
+pub spec fn Plan.could_be(self, other: [Allotment]) -> Bool {
+  planted(other) <= @field.units
+    and other.size == @allotments.size
+    and every at, allotment in other { allotment.collection == @allotments[at].collection }
+}
+
 // The space that's left once every collection has the least plants.
 pub fn spare_at_start(collections: [Collection], field: Space, least_plants: LeastPlants) -> Space {
   one_of_each = collections.sum(each => i128(each.plant_space.units))
@@ -338,6 +350,13 @@ pub fn share(
       if result.has_rival(rival) {
         every allotment in result.allotments { allotment.risk <= rival.level(allotment.collection) }
       }
+    }
+  }
+
+  // No other sharing gives a plant to more of the collections that need one.
+  claim if succeeds {
+    every other: [Allotment] {
+      if result.could_be(other) { rescued(other) <= rescued(result.allotments) }
     }
   }
 

@@ -53,6 +53,22 @@ test "no other sharing leaves the worst-off collection safer" (
   expect worst == best_possible(collections, field.units, scheme)
 }
 
+// Tries every choice of collections, and returns the most that need a plant and could each have
+// one.
+fn most_rescued(collections: [Collection], room: Int) -> Int {
+  first = collections.first() else return 0
+  without = most_rescued(collections[1..], room)
+  if first.target.chance == percent.million or first.plant_space.units > room { return without }
+  max(without, 1 + most_rescued(collections[1..], room - first.plant_space.units))
+}
+
+test "no other sharing gives a plant to more collections" (samples: [Sample; 6], room: Room) {
+  collections = collections_of(samples)
+  field = Amount.units(room * 2_500)
+  plan = share(collections, field, Scheme { harvest: :one_seed, regrowings: 1 })
+  expect plan.allotments.count(each => each.plants > 0) == most_rescued(collections, field.units)
+}
+
 test "no collection gets more than its target needs" (samples: [Sample; 4], room: Room) {
   scheme = Scheme { harvest: :pooled, regrowings: 1 }
   for each in share(collections_of(samples), Amount.units(room * 10_000), scheme).allotments {
