@@ -25,9 +25,10 @@
 11. No year's planting exceeds the field.
 12. A schedule names every collection that misses its target, and no other.
 13. No collection gets more than `--least-plants` unless it would miss its target with one fewer.
-14. Without `--least-plants`, or with 0, every answer is as it was before there was such an option.
+14. `--least-plants 0` gives the same answer as leaving the option out.
+15. No other sharing of a field gives a plant to more of the collections that need one.
 
-Rules 7 and 13 hold within each year of a schedule, but rule 7 doesn't for the choice of years.
+Rules 7, 13 and 15 hold within each year of a schedule, but 7 and 15 don't for the choice of years.
 
 The one exception is that a large plot's last digit may be 0.0001% too high, as README.md describes.
 That bears on rules 4, 6, 7, 12 and 13, and on a chance that's exactly at the target. It never hides
@@ -40,6 +41,7 @@ a miss, but it could name a collection that only just meets its target.
 - A variant is lost when no seed drawn for the next planting carries it.
 - About ten regrowings are enough. More are allowed, but may be slow.
 - A tie in risk, as shown, goes to the collection with the fewest plants, and then to the first listed.
+  Among those with no plants yet, the smallest plant space goes first, and then the first listed.
 - Space that's too small for the most vulnerable collection's next plant goes to the next that fits.
 - Space that no target needs is left spare.
 - A collection with no plants has a 100% chance of loss. A target of 100% therefore gets it just

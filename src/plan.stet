@@ -140,14 +140,23 @@ spec fn Plan.is_most_vulnerable(self, at: Int) -> Bool {
   }
 }
 
-// A tie goes to the collection with the fewest plants, and then to the first in the list.
+// The space that it takes to start this collection, or 0 if it already has a plant.
+fn Allotment.space_to_start(self) -> Space {
+  if @plants == 0 { @collection.plant_space } else { 0 }
+}
+
+// A tie goes to the collection with the fewest plants, and then to the first in the list. But among
+// those with none, the smallest plant goes first, so that as many as possible get one.
 fn Plan.most_vulnerable(self) -> Size? {
   claim if result is some(at) { @is_most_vulnerable(at) }
   claim if result is none {
     every allotment in @allotments { not allotment.can_grow(@spare) }
   }
 
-  at = try @allotments.find_min_by(each => (not each.can_grow(@spare), -each.risk, each.plants))
+  at = try @allotments.find_min_by(each => {
+    (not each.can_grow(@spare), -each.risk, each.plants, each.space_to_start().units)
+  })
+
   if @allotments[at].can_grow(@spare) { at } else { none }
 }
 

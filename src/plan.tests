@@ -88,15 +88,17 @@ fn plant_by_plant(
   var plants = List.filled(collections.size, Int(least)), spare: Amount = field
   for collection in collections { spare -= collection.plant_space * least }
   loop {
-    var candidates = List<(Int, Int, Int)>()
+    var candidates = List<(Int, Int, Int)>(), unplanted = List<(Int, Int)>()
     for at, collection in collections {
       chance = scheme.risk(collection, plants[at])
       if chance > collection.target.chance and collection.plant_space <= spare {
         candidates.push((-chance, plants[at], at))
+        if plants[at] == 0 { unplanted.push((collection.plant_space.units, at)) }
       }
     }
 
-    (_, _, chosen) = candidates.min() else return plants
+    (_, _, neediest) = candidates.min() else return plants
+    chosen = if unplanted.min() is some((_, smallest)) { smallest } else { neediest }
     plants[chosen] += 1
     spare -= collections[chosen].plant_space
   }
@@ -180,6 +182,10 @@ expect plants_given([], 5) == []
 
 // Everyone gets one plant before a variant whose risk still rounds to 100% gets a second.
 expect plants_given([hopeless, common], 2) == [1, 1]
+
+// The smallest plant is the first to be sown, but a later tie goes to the first listed.
+expect plants_given([common, Sample { ..common, spread: 2 }], 1) == [0, 1]
+expect plants_given([common, Sample { ..common, spread: 2 }], 2.75) == [2, 1]
 
 // Space that's too small for a large plant goes to a smaller one.
 expect plants_given([Sample { ..rare, spread: 3 }, common], 9) == [1, 2]
