@@ -936,3 +936,35 @@ test "in a schedule's year too, the smallest plants are the first to be sown" wi
       == CommandResult { exit_code: 1, stdout: expected }
   })
 }
+
+test "a filled column with no heading is named by its number" with scenarios {
+  expected = """
+    Plan for 5 regrowings with one seed per plant
+    Space: 59 planted and 41 spare, of 100
+
+    collection  pollination  frequency  plants  space  loss pooled  loss one seed  target
+    Bean        self                5%      59     59     44.0078%        4.8495%      5%
+
+    Every collection meets its target.
+
+    """
+  warning = "regrow: mine.csv: ignored the column 'column 4'. "
+    + "Only name, frequency, pollination, target and plant_space are read.\n"
+  with_tool(() => {
+    expect plan_for("name,frequency,pollination,\nBean,5%,self,4\n", "--space 100")
+      == CommandResult { stdout: expected, stderr: warning }
+  })
+}
+
+test "so is each in a schedule's list, in the columns' order, but not a blank one" with scenarios {
+  text = """
+    ,name,,frequency,Notes,pollination, ,regrow_by,column 1
+    ,Bean,,5%,,self,4,2027,
+    1,Pea, ,5%,,self,4,2028,
+    """
+  with_tool(() => {
+    outcome = schedule_for(text, "--space 100 --from 2027")
+    expect outcome.exit_code == 0
+    expect outcome.stderr.contains("the columns 'column 1', 'Notes', 'column 7', 'column 1'. Only")
+  })
+}
