@@ -287,3 +287,42 @@ test "stocks are refused for all that a plain list is" {
   )
   expect refusal(text) != "accepted" and stocks_refusal(text) == refusal(text)
 }
+
+table Entry | text: Str  | is_blank: Bool {
+  empty     | ""         | true
+  space     | " "        | true
+  no_break  | "\u{a0}"   | true
+  invisible | "\u{200b}" | true
+  number    | "4"        | false
+  word      | "tall"     | false
+}
+
+// Each extra column has a heading and two cells, and goes in at any position.
+test "every column that shows anything is either read or named" (extras: List<([Entry; 3], u8)>) {
+  var columns: List<List<Text>> = [
+    ["name", "A", "B"],
+    ["frequency", "5%", "1%"],
+    ["pollination", "self", "cross"],
+    ["regrow_by", "2027", "2028"],
+  ]
+  var added = List<[Entry; 3]?>.filled(columns.size, none)
+  for (entries, place) in extras {
+    at = Int(place) % (columns.size + 1)
+    columns.insert(at, entries.map(entry => "{entry.text}"))
+    added.insert(at, entries)
+  }
+
+  var expected = List<Text>()
+  for at, extra in added {
+    entries = extra else continue
+    if not entries[0].is_blank {
+      expected.push_unique(entries[0].text)
+    } else if entries.any(entry => not entry.is_blank) {
+      expected.push("column {at + 1}")
+    }
+  }
+
+  text = [0, 1, 2].map(row => columns.map(cells => cells[row]).join(",")).join("\n")
+  expect read_stocks(text, usual).ignored_headings == expected
+  expect read_list(text, usual).ignored_headings.filter(name => name != "regrow_by") == expected
+}
