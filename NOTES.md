@@ -52,6 +52,8 @@ a miss, but it could name a collection that only just meets its target.
 - A frequency has at most 18 decimal places, and a space at most 4. A space may have an exponent.
 - A heading's case, spacing, hyphens, underscores and invisible characters don't matter. So
   `Seeds packed` contains `spac`, and is refused in a list with no plant_space column.
+- Ignored columns are named in the file's order, and a repeated heading once. Columns are numbered
+  from 1, and a cell that has only spaces or invisible characters is blank.
 - Two names are the same if they differ only in spacing, invisible characters or how an accent is
   saved. Case counts, since `Wx` and `wx` are different variants.
 - Blank rows are ignored, and the first other row has the headings. Every later one needs a cell for

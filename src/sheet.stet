@@ -35,6 +35,9 @@ pub fn visible(cell: Str) -> Text {
   unicode.nfc(unicode.words(shown).join(" "))
 }
 
+// The first test only saves time, since a sheet can have millions of empty cells.
+fn is_blank(cell: Str) -> Bool { cell.is_empty() or visible(cell).is_empty() }
+
 fn letters(heading: Str) -> Text {
   heading.lower_ascii().replace(" ", "").replace("-", "").replace("_", "")
 }
@@ -58,6 +61,7 @@ pub fn Row.required<T: FromText>(self, column: Str) -> T {
 // If this column is missing, a heading that contains `stem` may have been meant for it.
 pub data OptionalColumn { name: Text, stem: Text }
 
+// A column with a blank heading is among `ignored_headings` by its number, unless it's all blank.
 pub data Sheet { rows: List<Row> = [], ignored_headings: List<Text> = [] }
 
 const line_ends = ascii_set("\r\n")
@@ -73,7 +77,7 @@ fn joins_rows(cells: [Text], marks_a_row: fn(Str) -> Bool) -> Bool {
 fn next_filled_row(edit reader: csv.Reader, marks_a_row: fn(Str) -> Bool) -> Bool {
   while reader.next() {
     if joins_rows(reader.row, marks_a_row) { fail SheetError.joined_rows(reader.line) }
-    if reader.row.any(cell => not visible(cell).is_empty()) { return true }
+    if reader.row.any(cell => not is_blank(cell)) { return true }
   }
 
   false
@@ -92,13 +96,15 @@ pub fn read(
 
   headings = reader.row.map(heading => visible(heading))
   wanted = required + optional.map(column => column.name)
-  var positions = Map<Text, Size>()
+  var positions = Map<Text, Size>(), ignored = List<(Size, Text)>(), blank_so_far = List<Size>()
   for at, heading in headings {
     if wanted.first_where(column => letters(column) == letters(heading)) is some(column) {
       if positions.has(column) { fail SheetError.repeated_column(column) }
       positions[column] = at
-    } else if not heading.is_empty() {
-      sheet.ignored_headings.push_unique(heading)
+    } else if heading.is_empty() {
+      blank_so_far.push(at)
+    } else if headings.find(heading) == at {
+      ignored.push((at, heading))
     }
   }
 
@@ -108,7 +114,7 @@ pub fn read(
 
   for column in optional {
     if positions.has(column.name) { continue }
-    alike = sheet.ignored_headings.filter(heading => letters(heading).contains(column.stem))
+    alike = ignored.map(each => each.1).filter(heading => letters(heading).contains(column.stem))
     if not alike.is_empty() { fail SheetError.unclear_column(column.name, alike) }
   }
 
@@ -117,11 +123,17 @@ pub fn read(
     if reader.row.size != headings.size { fail SheetError.wrong_width(reader.line) }
     var cells = Map<Text, Text>()
     for column, at in positions {
-      if not visible(reader.row[at]).is_empty() { cells[column] = reader.row[at].trim() }
+      if not is_blank(reader.row[at]) { cells[column] = reader.row[at].trim() }
     }
 
     sheet.rows.push(Row { line: reader.line, cells })
+    for at in blank_so_far {
+      if not is_blank(reader.row[at]) { ignored.push((at, "column {at + 1}")) }
+    }
+
+    blank_so_far.retain(at => is_blank(reader.row[at]))
   }
 
+  sheet.ignored_headings = ignored.sorted().map(each => each.1)
   sheet
 }
