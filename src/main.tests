@@ -968,3 +968,21 @@ test "so is each in a schedule's list, in the columns' order, but not a blank on
     expect outcome.stderr.contains("the columns 'column 1', 'Notes', 'column 7', 'column 1'. Only")
   })
 }
+
+const five_list = """
+  name,frequency,pollination,regrow_by
+  Wheat,50%,self,2028
+  Bean,50%,self,2027
+  Pea,50%,self,2028
+  Oat,50%,self,2028
+  Rye,2%,self,2028
+  """
+
+test "the number that a refusal gives isn't refused in its turn" with scenarios {
+  options = "--space 100 --from 2027 --least-plants"
+  with_tool(() => {
+    refusal = schedule_for(five_list, "{options} 50")
+    (_, some(rest)) = refusal.stderr.cut_text("room for ") else panic("it's refused")
+    expect schedule_for(five_list, "{options} {rest.cut(' ').0}").exit_code == 1
+  })
+}
