@@ -171,6 +171,23 @@ pub fn spread(
   Schedule { stocks, scheme, seasons, finder }
 }
 
+// A refusal gives the largest number below the least plants that isn't refused in its turn.
+pub proof fn room_is_right(
+  stocks: [Stock],
+  field: Space,
+  scheme: Scheme,
+  from: Year,
+  least_plants: LeastPlants,
+  fewer: LeastPlants,
+) {
+  claim if spread(stocks, field, scheme, from, least_plants) fails refusal {
+    refusal.crowded.room < least_plants
+      and if refusal.crowded.room <= fewer < least_plants {
+        (spread(stocks, field, scheme, from, fewer) succeeds) == (fewer == refusal.crowded.room)
+      }
+  }
+}
+
 // What the collection at `position` in the list is given, and when.
 pub data Sowing { position: Size, year: Year, allotment: Allotment }
 

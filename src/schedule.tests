@@ -131,3 +131,25 @@ test "the earliest year that can't hold the least plants is the one that's named
     crowded: Crowded { room: 9 },
   }
 }
+
+const single = Scheme { harvest: :one_seed, regrowings: 0 }
+
+fn refusal_of(stocks: [Stock], field: Space, least: LeastPlants) -> CrowdedYear? {
+  _ = spread(stocks, field, single, 2027, least) catch refusal { return refusal }
+  none
+}
+
+test "a refusal has room for the largest number below that gives a schedule" (
+  samples: [Sample; 7],
+  room: Room,
+) {
+  stocks = stocks_of(samples)
+  var largest = 0
+  for least in 0..=8 {
+    if refusal_of(stocks, Amount(room), least) is some(refusal) {
+      expect least > 0 and refusal.crowded.room == largest
+    } else {
+      largest = least
+    }
+  }
+}
