@@ -27,6 +27,7 @@
 13. No collection gets more than `--least-plants` unless it would miss its target with one fewer.
 14. `--least-plants 0` gives the same answer as leaving the option out.
 15. No other sharing of a field gives a plant to more of the collections that need one.
+16. Running a refused schedule again with the number that it had room for gives a schedule.
 
 Rules 7, 13 and 15 hold within each year of a schedule, but 7 and 15 don't for the choice of years.
 

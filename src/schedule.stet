@@ -58,17 +58,22 @@ pub CrowdedYear is Shown {
   fn text(self) -> LogLine { "in {Int(@year)}, {@crowded}" }
 }
 
-fn requests(stocks: [Stock], least_plants: LeastPlants, edit finder: Finder) -> List<Request> {
+// The fewest plants that meet each target, or the most that a plan can give if that's too few.
+fn plants_needed(stocks: [Stock], edit finder: Finder) -> List<Size> {
   claim finder.scheme == old finder.scheme and result.size == stocks.size
-  claim every at, stock in stocks { result[at].regrow_by == stock.regrow_by }
 
   goals =
     stocks.map(each => Goal { collection: each.collection, level: each.collection.target.chance })
-  fewest = finder.fewest_plants(goals)
+  finder.fewest_plants(goals).map(fewest => fewest else max_plants)
+}
+
+fn requests(stocks: [Stock], needed: [Size], least_plants: LeastPlants) -> List<Request> {
+  claim result.size == stocks.size
+  claim every at, stock in stocks { result[at].regrow_by == stock.regrow_by }
+
   List.filled_by(stocks.size, at => Request {
     regrow_by: stocks[at].regrow_by,
-    need: i128(max(fewest[at] else max_plants, least_plants))
-      * stocks[at].collection.plant_space.units,
+    need: i128(max(needed[at], least_plants)) * stocks[at].collection.plant_space.units,
   })
 }
 
@@ -81,17 +86,30 @@ fn positions_in(year: Year, booked: [Year]) -> List<Size> {
   positions
 }
 
-fn check_room(
-  year: Year,
-  stocks: [Stock],
-  booked: [Year],
-  field: Space,
-  least_plants: LeastPlants,
-) {
-  collections = positions_in(year, booked).map(at => stocks[at].collection)
-  _ = plan.spare_at_start(collections, field, least_plants) catch crowded {
-    fail CrowdedYear { year, crowded }
+fn crowded_year(stocks: [Stock], booked: [Year], field: Space, least_plants: LeastPlants) -> Year? {
+  for year in Set.of(booked).keys().sorted() {
+    collections = positions_in(year, booked).map(at => stocks[at].collection)
+    _ = plan.spare_at_start(collections, field, least_plants) catch _ { return year }
   }
+
+  none
+}
+
+// Returns the largest number of least plants below `refused` that gives a schedule. Each is tried,
+// since a different number changes the bookings, and so fewer plants may not fit where more do.
+fn room_below(
+  refused: LeastPlants,
+  stocks: [Stock],
+  needed: [Size],
+  field: Space,
+  from: Year,
+) -> LeastPlants {
+  for fewer in reverse 1..refused {
+    booked = booking.book(requests(stocks, needed, fewer), field, from)
+    if crowded_year(stocks, booked, field, fewer) is none { return fewer }
+  }
+
+  0
 }
 
 fn season(
@@ -155,12 +173,17 @@ pub fn spread(
   claim if fails { least_plants > 0 }
 
   var finder = Finder(scheme)
-  booked = booking.book(requests(stocks, least_plants, edit finder), field, from)
-  var years = booked.sorted()
-  years.dedup()
+  needed = plants_needed(stocks, edit finder)
+  booked = booking.book(requests(stocks, needed, least_plants), field, from)
 
   // This comes first, since sharing the other years could take minutes.
-  for year in years { check_room(year, stocks, booked, field, least_plants) }
+  if crowded_year(stocks, booked, field, least_plants) is some(year) {
+    room = room_below(least_plants, stocks, needed, field, from)
+    fail CrowdedYear { year, crowded: Crowded { room } }
+  }
+
+  var years = booked.sorted()
+  years.dedup()
 
   // One year has too few collections to keep every core busy.
   seasons = parallel.map(years, year => season(year, stocks, booked, field, least_plants, finder))

@@ -55,9 +55,7 @@ test "each year has the plan for those that are booked in it, and every miss is 
     if own.is_empty() { continue }
     one_of_each = own.sum(each => each.plant_space.units)
     if least * one_of_each > field.units {
-      expect spread(stocks, field, scheme, 2027, least) fails refusal
-        and refusal
-          == CrowdedYear { year: Year(year), crowded: Crowded { room: field.units / one_of_each } }
+      expect spread(stocks, field, scheme, 2027, least) fails refusal and Int(refusal.year) == year
       return
     }
 
