@@ -986,3 +986,69 @@ test "the number that a refusal gives isn't refused in its turn" with scenarios 
     expect schedule_for(five_list, "{options} {rest.cut(' ').0}").exit_code == 1
   })
 }
+
+test "a collection keeps away from a year that can't hold its least plants" with scenarios {
+  text = """
+    name,frequency,pollination,regrow_by
+    Rye,1%,self,2028
+    Bean,50%,self,2028
+    Pea,50%,self,2028
+    Oat,50%,self,2028
+    """
+  expected = """
+    Schedule for 5 regrowings with one seed per plant
+
+    2027: 80 planted and 20 spare, of 100
+
+    collection  pollination  frequency  plants  space  loss pooled  loss one seed  target  regrow by
+    Bean        self               50%      40     40      0.0946%        0.0001%      5%       2028
+    Pea         self               50%      40     40      0.0946%        0.0001%      5%       2028
+
+    2028: 100 planted and 0 spare, of 100
+
+    collection  pollination  frequency  plants  space  loss pooled  loss one seed  target  regrow by
+    Rye         self                1%      60     60     84.8405%       54.7157%      5%       2028
+    Oat         self               50%      40     40      0.0946%        0.0001%      5%       2028
+
+    1 collection misses its target:
+
+    collection      loss  target  plants  plants needed  year
+    Rye         54.7157%      5%      60            299  2028
+
+    """
+  with_tool(() => {
+    expect schedule_for(text, "--space 100 --from 2027 --least-plants 40")
+      == CommandResult { exit_code: 1, stdout: expected }
+  })
+}
+
+test "five collections that are refused with 50 least plants have room for 33" with scenarios {
+  expected = """
+    Schedule for 5 regrowings with one seed per plant
+
+    2027: 99 planted and 1 spare, of 100
+
+    collection  pollination  frequency  plants  space  loss pooled  loss one seed  target  regrow by
+    Wheat       self               50%      33     33      0.3087%        0.0001%      5%       2028
+    Bean        self               50%      33     33      0.3087%        0.0001%      5%       2027
+    Pea         self               50%      33     33      0.3087%        0.0001%      5%       2028
+
+    2028: 100 planted and 0 spare, of 100
+
+    collection  pollination  frequency  plants  space  loss pooled  loss one seed  target  regrow by
+    Oat         self               50%      33     33      0.3087%        0.0001%      5%       2028
+    Rye         self                2%      67     67     69.2242%       25.8314%      5%       2028
+
+    1 collection misses its target:
+
+    collection      loss  target  plants  plants needed  year
+    Rye         25.8314%      5%      67            149  2028
+
+    """
+  options = "--space 100 --from 2027 --least-plants"
+  with_tool(() => {
+    expect is_refusal(schedule_for(five_list, "{options} 50"), ["room for 33 plants"])
+    expect schedule_for(five_list, "{options} 33")
+      == CommandResult { exit_code: 1, stdout: expected }
+  })
+}
