@@ -2,7 +2,7 @@
 // field is then shared as a plan shares it.
 import parallel
 import ./booking { Need, Request }
-import ./collection { Space, Stock }
+import ./collection { PlantSpace, Space, Stock }
 import ./needs { Finder, Goal }
 import ./plan { Allotment, Crowded, LeastPlants, Plan }
 import ./plot { max_plants }
@@ -138,6 +138,13 @@ fn season(
   Season { year, positions, plan: shared }
 }
 
+// Each collection has one of its own years, and every year has room for `space` for each.
+pub spec fn is_roomy(years: [Year], stocks: [Stock], space: Int, field: Space, from: Year) -> Bool {
+  years.size == stocks.size and every at, year in years {
+    from <= year <= max(stocks[at].regrow_by, from) and years.count_of(year) * space <= field.units
+  }
+}
+
 // Fails with the earliest year that's crowded, if there is one.
 pub fn spread(
   stocks: [Stock],
@@ -171,6 +178,13 @@ pub fn spread(
 
   // Only the least plants can have a schedule refused.
   claim if fails { least_plants > 0 }
+
+  // With equal plant spaces, it's refused only if no choice of years gives all the least plants.
+  claim every plant: PlantSpace, years: [Year] {
+    if fails and stocks.all(each => each.collection.plant_space == plant) {
+      not is_roomy(years, stocks, least_plants * plant.units, field, from)
+    }
+  }
 
   var finder = Finder(scheme)
   needed = plants_needed(stocks, edit finder)

@@ -1,4 +1,4 @@
-import ./collection { Amount, Collection, Name, PlantSpace, Target }
+import ./collection { Amount, Collection, Name, Target }
 import ./plot { Frequency, Harvest, Pollination }
 
 // Generated collections have few possible values, so that ties and full years are common.
@@ -149,5 +149,29 @@ test "a refusal has room for the largest number below that gives a schedule" (
     } else {
       largest = least
     }
+  }
+}
+
+// Tries every choice of years. `left` has the room in each, from 2027 on.
+fn could_fit(stocks: [Stock], least: LeastPlants, left: [Int]) -> Bool {
+  first = stocks.first() else return true
+  for wait in 0..=max(Int(first.regrow_by) - 2027, 0) {
+    var after = copy left
+    after[wait] -= least * first.collection.plant_space.units
+    if after[wait] >= 0 and could_fit(stocks[1..], least, after) { return true }
+  }
+
+  false
+}
+
+test "with equal plant spaces, it's refused just when no choice of years would do" (
+  samples: [Sample; 7],
+  size: Step,
+  room: Room,
+) {
+  stocks = stocks_of(samples.map(each => Sample { ..each, spread: size }))
+  field = Amount(room)
+  for least in 0..=4 {
+    expect (refusal_of(stocks, field, least) is none) == could_fit(stocks, least, [field.units; 4])
   }
 }
