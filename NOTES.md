@@ -1,13 +1,7 @@
 # Notes
 
 ## Open questions
-- **What if the field can't hold `--least-plants` of every collection?** The ticket gives each that
-  many, but rules 5 and 11 outrank it. Taken as wrong input: nothing is planned, and the message
-  says how many plants of each there's room for. One such year refuses a whole schedule, and the
-  earliest is named. The booking rules can make such a year, even where another arrangement would
-  fit. The other choice is to plant fewer there, with a warning. That's nearer to "I'd rather have a
-  small planting than let seed die", but it needs a rule for who goes short, and it wouldn't refill
-  the seed store.
+None.
 
 ## Rules that must always hold
 1. A lost variant never reappears.
@@ -28,6 +22,9 @@
 14. `--least-plants 0` gives the same answer as leaving the option out.
 15. No other sharing of a field gives a plant to more of the collections that need one.
 16. Running a refused schedule again with the number that it had room for gives a schedule.
+17. If all plant spaces are equal, a schedule is refused for room only when no choice of years could
+    give every collection its least plants.
+18. When the least plants don't fit, the plan or schedule is refused. None is ever given fewer.
 
 Rules 7, 13 and 15 hold within each year of a schedule, but 7 and 15 don't for the choice of years.
 

@@ -6,28 +6,53 @@ import ./year { Year }
 // Space in ten-thousandths, which may be far more than any field has.
 pub type Need = i128 where it >= 0
 
-pub data Request { regrow_by: Year, need: Need }
+// `least` is the space for the collection's least plants, which its year has to hold.
+pub data Request { regrow_by: Year, need: Need, least: Need } where least <= need
 
-// `booked` has the needs so far in each of a collection's years, and the result is a position in
+// The totals of the requests that are booked in one year.
+data Load { need: Need = 0, least: Need = 0 } where least <= need
+
+// None of the years of the request at `position` can hold its least plants.
+pub data NoYear { position: Size }
+
+fn Load.can_hold(self, request: Request, field: Space) -> Bool {
+  @least + request.least <= field.units
+}
+
+// `booked` has the loads so far in each of a collection's years, and the result is a position in
 // it.
-fn best_year(booked: [Need], need: Need, field: Space) -> Size {
-  require not booked.is_empty()
-  claim result < booked.size
+fn best_year(booked: [Load], request: Request, field: Space) -> Size? {
+  // It's a year that can hold the least plants, if there is one.
+  claim if result is some(at) {
+    at < booked.size and booked[at].least + request.least <= field.units
+  }
 
-  // No later year has room. If this one hasn't either, none has, and it's the latest with the
-  // least.
-  claim every later in result + 1..booked.size { booked[later] + need > field.units }
-  claim if booked[result] + need > field.units {
-    every other, total in booked {
-      total > booked[result] or total == booked[result] and other <= result
+  claim if result is none {
+    every load in booked { load.least + request.least > field.units }
+  }
+
+  // No later year has room for the need. If this one hasn't either, none has, and it's the latest
+  // with the lowest need among those that can hold the least plants.
+  claim if result is some(at) {
+    every later in at + 1..booked.size { booked[later].need + request.need > field.units }
+  }
+
+  claim if result is some(at) and booked[at].need + request.need > field.units {
+    every other, load in booked {
+      load.least + request.least > field.units
+        or load.need > booked[at].need
+        or load.need == booked[at].need and other <= at
     }
   }
 
-  if booked.find_last_where(total => total + need <= field.units) is some(latest) { return latest }
+  // A year with room for the whole need can hold the least plants too.
+  if booked.find_last_where(load => load.need + request.need <= field.units) is some(latest) {
+    return latest
+  }
 
   // A small planting is better than letting the seed die.
-  least = booked.min()
-  booked.find_last_where(total => total == least) else panic("some year has the least")
+  lightest = try booked.min_by(load => (not load.can_hold(request, field), load.need))
+  booked.find_last_where(load => load.can_hold(request, field) and load.need == lightest.need)
 }
 
 // The needs in `year` of the first `count` requests.
@@ -48,20 +73,24 @@ proof fn one_moves(year: Int, requests: [Request], before: [Year], at: Int, to: 
   if count > 0 { one_moves(year, requests, before, at, to, count - 1) }
 }
 
-// Returns the year of each request.
+// Returns the year of each request, or fails with the first to take its turn and find none.
 pub fn book(requests: [Request], field: Space, from: Year) -> List<Year> {
-  claim result.size == requests.size
-  claim every at, request in requests { from <= result[at] <= max(request.regrow_by, from) }
+  claim if succeeds { result.size == requests.size }
+  claim if succeeds {
+    every at, request in requests { from <= result[at] <= max(request.regrow_by, from) }
+  }
 
   // None is sown earlier than is needed: no later year of its own has room left for it.
-  claim every at, request in requests {
-    every later in Int(result[at]) + 1..=Int(request.regrow_by) {
-      booked_in(later, requests, result, requests.size) + request.need > field.units
+  claim if succeeds {
+    every at, request in requests {
+      every later in Int(result[at]) + 1..=Int(request.regrow_by) {
+        booked_in(later, requests, result, requests.size) + request.need > field.units
+      }
     }
   }
 
   turns = requests.sorted_indexes((a, b) => (a.regrow_by, -a.need) < (b.regrow_by, -b.need))
-  var years = List.filled(requests.size, from), booked = List<Need>()
+  var years = List.filled(requests.size, from), booked = List<Load>()
   for done, at in turns {
     invariant every other, request in requests {
       from <= years[other] <= max(request.regrow_by, from)
@@ -70,7 +99,7 @@ pub fn book(requests: [Request], field: Space, from: Year) -> List<Year> {
     invariant every turn in done..turns.size { years[turns[turn]] == from }
     invariant every offset in 1..booked.size {
       Int(from) + offset <= 9999
-        and booked[offset] <= booked_in(Int(from) + offset, requests, years, requests.size)
+        and booked[offset].need <= booked_in(Int(from) + offset, requests, years, requests.size)
     }
 
     invariant every turn in 0..done {
@@ -79,11 +108,11 @@ pub fn book(requests: [Request], field: Space, from: Year) -> List<Year> {
       }
     }
 
-    Request { regrow_by, need } = requests[at]
+    Request { regrow_by, need, least } = requests[at]
     last = max(Int(regrow_by) - Int(from), 0)
-    booked.grow_to(last + 1, 0)
-    wait = best_year(booked[..=last], need, field)
-    booked[wait] += need
+    booked.grow_to(last + 1, Load {})
+    wait = best_year(booked[..=last], requests[at], field) else fail NoYear { position: at }
+    booked[wait] = Load { need: booked[wait].need + need, least: booked[wait].least + least }
     spec before = years
     years[at] = Year(Int(from) + wait)
     prove every later in Int(from) + 1..=9999 {

@@ -106,7 +106,7 @@ pub spec fn Plan.could_be(self, other: [Allotment]) -> Bool {
 }
 
 // The space that's left once every collection has the least plants.
-pub fn spare_at_start(collections: [Collection], field: Space, least_plants: LeastPlants) -> Space {
+fn spare_at_start(collections: [Collection], field: Space, least_plants: LeastPlants) -> Space {
   one_of_each = collections.sum(each => i128(each.plant_space.units))
   taken = least_plants * one_of_each
   if taken > field.units { fail Crowded { room: Size(field.units / one_of_each) } }

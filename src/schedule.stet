@@ -51,7 +51,7 @@ pub type Schedule {
     }
   }
 
-// The collections that are booked in `year` have no room for their least plants.
+// No year can hold some collection's least plants, and `year` is the last of its years.
 pub data CrowdedYear { year: Year, crowded: Crowded }
 
 pub CrowdedYear is Shown {
@@ -71,9 +71,13 @@ fn requests(stocks: [Stock], needed: [Size], least_plants: LeastPlants) -> List<
   claim result.size == stocks.size
   claim every at, stock in stocks { result[at].regrow_by == stock.regrow_by }
 
-  List.filled_by(stocks.size, at => Request {
-    regrow_by: stocks[at].regrow_by,
-    need: i128(max(needed[at], least_plants)) * stocks[at].collection.plant_space.units,
+  List.filled_by(stocks.size, at => {
+    plant = i128(stocks[at].collection.plant_space.units)
+    Request {
+      regrow_by: stocks[at].regrow_by,
+      need: max(needed[at], least_plants) * plant,
+      least: least_plants * plant,
+    }
   })
 }
 
@@ -86,15 +90,6 @@ fn positions_in(year: Year, booked: [Year]) -> List<Size> {
   positions
 }
 
-fn crowded_year(stocks: [Stock], booked: [Year], field: Space, least_plants: LeastPlants) -> Year? {
-  for year in Set.of(booked).keys().sorted() {
-    collections = positions_in(year, booked).map(at => stocks[at].collection)
-    _ = plan.spare_at_start(collections, field, least_plants) catch _ { return year }
-  }
-
-  none
-}
-
 // Returns the largest number of least plants below `refused` that gives a schedule. Each is tried,
 // since a different number changes the bookings, and so fewer plants may not fit where more do.
 fn room_below(
@@ -105,8 +100,8 @@ fn room_below(
   from: Year,
 ) -> LeastPlants {
   for fewer in reverse 1..refused {
-    booked = booking.book(requests(stocks, needed, fewer), field, from)
-    if crowded_year(stocks, booked, field, fewer) is none { return fewer }
+    _ = booking.book(requests(stocks, needed, fewer), field, from) catch _ { continue }
+    return fewer
   }
 
   0
@@ -132,7 +127,7 @@ fn season(
   positions = positions_in(year, booked)
   collections = positions.map(at => stocks[at].collection)
   shared = plan.share(collections, field, finder.scheme, least_plants, finder) catch _ {
-    panic("the year's room has been checked")
+    panic("booking leaves room for the least plants")
   }
 
   Season { year, positions, plan: shared }
@@ -145,7 +140,7 @@ pub spec fn is_roomy(years: [Year], stocks: [Stock], space: Int, field: Space, f
   }
 }
 
-// Fails with the earliest year that's crowded, if there is one.
+// Fails if booking finds no year that can hold some collection's least plants.
 pub fn spread(
   stocks: [Stock],
   field: Space,
@@ -188,11 +183,9 @@ pub fn spread(
 
   var finder = Finder(scheme)
   needed = plants_needed(stocks, edit finder)
-  booked = booking.book(requests(stocks, needed, least_plants), field, from)
-
-  // This comes first, since sharing the other years could take minutes.
-  if crowded_year(stocks, booked, field, least_plants) is some(year) {
+  booked = booking.book(requests(stocks, needed, least_plants), field, from) catch unbooked {
     room = room_below(least_plants, stocks, needed, field, from)
+    year = max(stocks[unbooked.position].regrow_by, from)
     fail CrowdedYear { year, crowded: Crowded { room } }
   }
 

@@ -37,13 +37,17 @@ test "each year has the plan for those that are booked in it, and every miss is 
   stocks = stocks_of(samples)
   scheme = Scheme { harvest, regrowings: 1 }
   field = Amount(room + 4 * least)
-  booked = booking.book(
-    stocks.map(each => {
-      Request { regrow_by: each.regrow_by, need: counted_need(each.collection, scheme, least) }
-    }),
-    field,
-    2027,
-  )
+  counted = stocks.map(each => Request {
+    regrow_by: each.regrow_by,
+    need: counted_need(each.collection, scheme, least),
+    least: least * each.collection.plant_space.units,
+  })
+
+  booked = booking.book(counted, field, 2027) catch unbooked {
+    expect spread(stocks, field, scheme, 2027, least) fails refusal
+      and Int(refusal.year) == max(samples[unbooked.position].by, 2027)
+    return
+  }
 
   var expected = List<(Int, List<Allotment>)>(), missed = List<(Int, Name, Int)>()
   for year in 2027..=2030 {
@@ -53,12 +57,6 @@ test "each year has the plan for those that are booked in it, and every miss is 
     }
 
     if own.is_empty() { continue }
-    one_of_each = own.sum(each => each.plant_space.units)
-    if least * one_of_each > field.units {
-      expect spread(stocks, field, scheme, 2027, least) fails refusal and Int(refusal.year) == year
-      return
-    }
-
     alone = plan.share(own, field, scheme, least)
     expected.push((year, alone.allotments))
     for miss in alone.misses() { missed.push((-miss.risk, miss.collection.name, year)) }
@@ -122,10 +120,10 @@ test "needs that the least plants make equal are booked as listed" {
   expect positions_by_year(stocks, 7, least: 6) == [(2027, [1]), (2028, [0])]
 }
 
-test "the earliest year that can't hold the least plants is the one that's named" {
+test "a refusal gives the last year of the collection that has none" {
   stocks = stocks_of(List.filled(5, Sample { ..common, by: 2029 }))
   expect positions_by_year(stocks, 19, least: 10) fails CrowdedYear {
-    year: 2028,
+    year: 2029,
     crowded: Crowded { room: 9 },
   }
 }
