@@ -850,7 +850,7 @@ test "1000 least plants may fill the field, but a plan that would exceed it is r
 
 // Bean and Teff both have only 2027.
 test "so is a schedule with a year that would exceed it" with scenarios {
-  message = "regrow: mine.csv: in 2027, "
+  message = "regrow: mine.csv: Bean can't be sown by 2027, as "
     + "the field has room for 50 plants of each collection, which is below --least-plants\n"
   with_tool(() => {
     expect schedule_for(dated_list, "--space 100 --from 2027 --least-plants 51")
@@ -1050,5 +1050,31 @@ test "five collections that are refused with 50 least plants have room for 33" w
     expect is_refusal(schedule_for(five_list, "{options} 50"), ["room for 33 plants"])
     expect schedule_for(five_list, "{options} 33")
       == CommandResult { exit_code: 1, stdout: expected }
+  })
+}
+
+test "a refusal names the first to find no year, and an overdue one has only the first"
+    with scenarios {
+  text = """
+    name,frequency,pollination,regrow_by
+    Barley,50%,self,2019
+    Teff,50%,self,2020
+    Lentil,50%,self,2021
+    Flax,50%,self,2030
+    """
+  message = "regrow: mine.csv: Lentil can't be sown by 2027, as "
+    + "the field has room for 33 plants of each collection, which is below --least-plants\n"
+  with_tool(() => {
+    expect schedule_for(text, "--space 100 --from 2027 --least-plants 40")
+      == CommandResult { exit_code: 2, stderr: message }
+  })
+}
+
+test "a refusal may have room for one plant, or none" with scenarios {
+  (space, room) = each(("100", "room for 1 plant of"), ("100.0001", "room for 0 plants of"))
+  text = "name,frequency,pollination,plant_space,regrow_by\nDate palm,5%,self,{space},2030"
+  with_tool(() => {
+    outcome = schedule_for(text, "--space 100 --from 2027 --least-plants 2")
+    expect is_refusal(outcome, ["Date palm", "by 2030", room])
   })
 }

@@ -2,7 +2,7 @@
 // field is then shared as a plan shares it.
 import parallel
 import ./booking { Need, Request }
-import ./collection { PlantSpace, Space, Stock }
+import ./collection { Name, PlantSpace, Space, Stock }
 import ./needs { Finder, Goal }
 import ./plan { Allotment, Crowded, LeastPlants, Plan }
 import ./plot { max_plants }
@@ -51,11 +51,12 @@ pub type Schedule {
     }
   }
 
-// No year can hold some collection's least plants, and `year` is the last of its years.
-pub data CrowdedYear { year: Year, crowded: Crowded }
+// No year up to `last_year` can hold this collection's least plants. `crowded` has the room for the
+// whole schedule, and not for one year.
+pub data Refusal { name: Name, last_year: Year, crowded: Crowded }
 
-pub CrowdedYear is Shown {
-  fn text(self) -> LogLine { "in {Int(@year)}, {@crowded}" }
+pub Refusal is Shown {
+  fn text(self) -> Text { "{@name} can't be sown by {Int(@last_year)}, as {@crowded}" }
 }
 
 // The fewest plants that meet each target, or the most that a plan can give if that's too few.
@@ -185,8 +186,12 @@ pub fn spread(
   needed = plants_needed(stocks, edit finder)
   booked = booking.book(requests(stocks, needed, least_plants), field, from) catch unbooked {
     room = room_below(least_plants, stocks, needed, field, from)
-    year = max(stocks[unbooked.position].regrow_by, from)
-    fail CrowdedYear { year, crowded: Crowded { room } }
+    Stock { collection, regrow_by } = stocks[unbooked.position]
+    fail Refusal {
+      name: collection.name,
+      last_year: max(regrow_by, from),
+      crowded: Crowded { room },
+    }
   }
 
   var years = booked.sorted()

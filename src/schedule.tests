@@ -1,4 +1,4 @@
-import ./collection { Amount, Collection, Name, Target }
+import ./collection { Amount, Collection, Target }
 import ./plot { Frequency, Harvest, Pollination }
 
 // Generated collections have few possible values, so that ties and full years are common.
@@ -45,7 +45,8 @@ test "each year has the plan for those that are booked in it, and every miss is 
 
   booked = booking.book(counted, field, 2027) catch unbooked {
     expect spread(stocks, field, scheme, 2027, least) fails refusal
-      and Int(refusal.year) == max(samples[unbooked.position].by, 2027)
+      and refusal.name == "{unbooked.position}"
+      and Int(refusal.last_year) == max(samples[unbooked.position].by, 2027)
     return
   }
 
@@ -120,17 +121,18 @@ test "needs that the least plants make equal are booked as listed" {
   expect positions_by_year(stocks, 7, least: 6) == [(2027, [1]), (2028, [0])]
 }
 
-test "a refusal gives the last year of the collection that has none" {
+test "a refusal names the first collection that has no year, and the last of its years" {
   stocks = stocks_of(List.filled(5, Sample { ..common, by: 2029 }))
-  expect positions_by_year(stocks, 19, least: 10) fails CrowdedYear {
-    year: 2029,
+  expect positions_by_year(stocks, 19, least: 10) fails Refusal {
+    name: "3",
+    last_year: 2029,
     crowded: Crowded { room: 9 },
   }
 }
 
 const single = Scheme { harvest: :one_seed, regrowings: 0 }
 
-fn refusal_of(stocks: [Stock], field: Space, least: LeastPlants) -> CrowdedYear? {
+fn refusal_of(stocks: [Stock], field: Space, least: LeastPlants) -> Refusal? {
   _ = spread(stocks, field, single, 2027, least) catch refusal { return refusal }
   none
 }
