@@ -1078,3 +1078,36 @@ test "a refusal may have room for one plant, or none" with scenarios {
     expect is_refusal(outcome, ["Date palm", "by 2030", room])
   })
 }
+
+test "a plant that's larger than the field keeps no year from the others" with scenarios {
+  text = """
+    name,frequency,pollination,plant_space,regrow_by
+    Palm,5%,self,150,2028
+    Barley,5%,self,1,2028
+    Oat,5%,self,1,2028
+    """
+  expected = """
+    Schedule for 5 regrowings with one seed per plant
+
+    2027: 59 planted and 41 spare, of 100
+
+    collection  pollination  frequency  plants  space  loss pooled  loss one seed  target  regrow by
+    Oat         self                5%      59     59     44.0078%        4.8495%      5%       2028
+
+    2028: 59 planted and 41 spare, of 100
+
+    collection  pollination  frequency  plants  space  loss pooled  loss one seed  target  regrow by
+    Palm        self                5%       0      0    100.0000%      100.0000%      5%       2028
+    Barley      self                5%      59     59     44.0078%        4.8495%      5%       2028
+
+    1 collection misses its target:
+
+    collection       loss  target  plants  plants needed  year
+    Palm        100.0000%      5%       0             59  2028
+
+    """
+  with_tool(() => {
+    expect schedule_for(text, "--space 100 --from 2027")
+      == CommandResult { exit_code: 1, stdout: expected }
+  })
+}
