@@ -175,3 +175,22 @@ test "with equal plant spaces, it's refused just when no choice of years would d
     expect (refusal_of(stocks, field, least) is none) == could_fit(stocks, least, [field.units; 4])
   }
 }
+
+// One whose plant is larger than the field would miss in any year, so it isn't counted.
+test "none misses its target in a shared field while one of its years stands empty" (
+  samples: [Sample; 7],
+) {
+  stocks = stocks_of(samples)
+  field = Amount(each(2, 4, 5, 8))
+  least = each(0, 1)
+  schedule = spread(stocks, field, single, 2027, least) catch _ { return }
+  sown = schedule.seasons.flat_map(each => each.sowings()).filter(each => each.allotment.plants > 0)
+  for Sowing { position, year, allotment } in schedule.misses() {
+    is_shared = sown.any(other => other.year == year and other.position != position)
+    if is_shared and allotment.collection.plant_space <= field {
+      for own_year in 2027..=Int(stocks[position].regrow_by) {
+        expect sown.any(other => Int(other.year) == own_year)
+      }
+    }
+  }
+}
