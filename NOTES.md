@@ -59,7 +59,9 @@ a miss, but it could name a collection that only just meets its target.
 - A cell's own quotation marks don't hide a pollination, so `Pea,",2%,"self"` gives one. So does a
   note whose last line is `cross"`.
 - A year is just four digits, so `02027`, `+2027` and `2027.0` are refused.
-- A collection that needs no plants is booked like any other. So it keeps away from a year that's
-  booked past the field.
+- A collection whose need is 0 is booked like any other. So it keeps away from a year that's booked
+  past the field.
+- With least plants, a collection whose plant is larger than the field keeps its whole need. That
+  sets its place in the booking order, and so which collection a refusal names.
 - A schedule checks a list's years after its other cells, so a wrong year may not be the first fault
   that's reported.

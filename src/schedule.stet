@@ -68,15 +68,24 @@ fn plants_needed(stocks: [Stock], edit finder: Finder) -> List<Size> {
   finder.fewest_plants(goals).map(fewest => fewest else max_plants)
 }
 
-fn requests(stocks: [Stock], needed: [Size], least_plants: LeastPlants) -> List<Request> {
+fn requests(
+  stocks: [Stock],
+  needed: [Size],
+  field: Space,
+  least_plants: LeastPlants,
+) -> List<Request> {
   claim result.size == stocks.size
   claim every at, stock in stocks { result[at].regrow_by == stock.regrow_by }
 
   List.filled_by(stocks.size, at => {
     plant = i128(stocks[at].collection.plant_space.units)
+
+    // It would keep others out of a year in which it can't be planted. With least plants it's
+    // refused instead, and its need still sets its turn.
+    is_left_out = least_plants == 0 and plant > field.units
     Request {
       regrow_by: stocks[at].regrow_by,
-      need: max(needed[at], least_plants) * plant,
+      need: if is_left_out { 0 } else { max(needed[at], least_plants) * plant },
       least: least_plants * plant,
     }
   })
@@ -101,7 +110,7 @@ fn room_below(
   from: Year,
 ) -> LeastPlants {
   for fewer in reverse 1..refused {
-    _ = booking.book(requests(stocks, needed, fewer), field, from) catch _ { continue }
+    _ = booking.book(requests(stocks, needed, field, fewer), field, from) catch _ { continue }
     return fewer
   }
 
@@ -184,7 +193,7 @@ pub fn spread(
 
   var finder = Finder(scheme)
   needed = plants_needed(stocks, edit finder)
-  booked = booking.book(requests(stocks, needed, least_plants), field, from) catch unbooked {
+  booked = booking.book(requests(stocks, needed, field, least_plants), field, from) catch unbooked {
     room = room_below(least_plants, stocks, needed, field, from)
     Stock { collection, regrow_by } = stocks[unbooked.position]
     fail Refusal {

@@ -39,7 +39,11 @@ test "each year has the plan for those that are booked in it, and every miss is 
   field = Amount(room + 4 * least)
   counted = stocks.map(each => Request {
     regrow_by: each.regrow_by,
-    need: counted_need(each.collection, scheme, least),
+    need: if least == 0 and each.collection.plant_space > field {
+      0
+    } else {
+      counted_need(each.collection, scheme, least)
+    },
     least: least * each.collection.plant_space.units,
   })
 
@@ -119,6 +123,22 @@ test "needs that the least plants make equal are booked as listed" {
   stocks = stocks_of([common, Sample { ..common, rarity: 2 }])
   expect positions_by_year(stocks, 7) == [(2027, [0]), (2028, [1])]
   expect positions_by_year(stocks, 7, least: 6) == [(2027, [1]), (2028, [0])]
+}
+
+test "a plant that's larger than the field needs nothing, but one that just fills it does" {
+  stocks = stocks_of([Sample { ..common, spread: 2 }, common])
+  expect positions_by_year(stocks, 4.9999) == [(2028, [0, 1])]
+  expect positions_by_year(stocks, 5) == [(2027, [1]), (2028, [0])]
+}
+
+test "with least plants it's refused, in the turn that its whole need gives it" {
+  large = Sample { ..common, spread: 2 }
+  stocks = stocks_of([large, Sample { ..large, rarity: 2 }])
+  expect positions_by_year(stocks, 4, least: 1) fails Refusal {
+    name: "1",
+    last_year: 2028,
+    crowded: Crowded { room: 0 },
+  }
 }
 
 test "a refusal names the first collection that has no year, and the last of its years" {
