@@ -1111,3 +1111,19 @@ test "a plant that's larger than the field keeps no year from the others" with s
       == CommandResult { exit_code: 1, stdout: expected }
   })
 }
+
+// With 5 least plants Bean's need is the larger, so it takes 2028 and leaves Squash no year.
+test "the room is the largest number that works, even if a smaller one doesn't" with scenarios {
+  text = """
+    name,frequency,pollination,plant_space,regrow_by
+    Teff,20%,self,2,2027
+    Squash,50%,self,3,2028
+    Bean,1/3,self,2,2028
+    """
+  options = "--space 24 --from 2027 --least-plants"
+  with_tool(() => {
+    expect is_refusal(schedule_for(text, "{options} {each(7, 10, 1000)}"), ["room for 6 plants"])
+    expect schedule_for(text, "{options} 6").exit_code == 1
+    expect is_refusal(schedule_for(text, "{options} 5"), ["Squash", "room for 4 plants"])
+  })
+}
