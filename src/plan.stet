@@ -8,7 +8,7 @@ import ./percent { Millionths }
 import ./plot { max_plants }
 import ./scheme { Scheme }
 
-part proofs/plan
+part proofs/plan, proofs/rescue
 
 // The plants that every collection is given, whatever its target.
 pub type LeastPlants = Int where 0 <= it <= 1000
@@ -148,7 +148,7 @@ fn Allotment.space_to_start(self) -> Space {
 // A tie goes to the collection with the fewest plants, and then to the first in the list. But among
 // those with none, the smallest plant goes first, so that as many as possible get one.
 fn Plan.most_vulnerable(self) -> Size? {
-  claim if result is some(at) { @is_most_vulnerable(at) }
+  claim if result is some(at) { @is_most_vulnerable(at) and @is_next(at) }
   claim if result is none {
     every allotment in @allotments { not allotment.can_grow(@spare) }
   }
@@ -212,11 +212,14 @@ fn Plan.plants_at(self, mark: Mark, edit finder: Finder) -> List<Size>? {
     every at, plants in wanted { not @has_room(at, plants) or @may_have(at, plants) }
   }
 
+  claim if result is some(wanted) { @is_in_turn(wanted) }
+
   to_reach = finder.fewest_plants(@allotments.map(each => each.goal(mark.level, @spare)))
   to_pass = finder.fewest_plants(@allotments.map(each => each.goal(mark.level - 1, @spare)))
   var wanted = List<Size>()
   for at, reached in to_reach {
     invariant wanted.size == at
+    invariant every done, plants in wanted { @starts_all(done, mark, plants) }
 
     tied = if to_pass[at] is some(passed) { min(passed, mark.plants) } else { mark.plants }
     wanted.push(max(max(try reached, tied), @allotments[at].plants))
@@ -241,7 +244,7 @@ fn Plan.plants_at(self, mark: Mark, edit finder: Finder) -> List<Size>? {
 fn Plan.growth_to(self, mark: Mark, edit finder: Finder) -> List<Size>? {
   proved require finder.scheme == @scheme
   claim finder.scheme == @scheme
-  claim if result is some(wanted) { @may_leap_to(wanted) }
+  claim if result is some(wanted) { @may_leap_to(wanted) and @is_in_turn(wanted) }
 
   wanted = try @plants_at(mark, edit finder)
   var spare = @spare.units
@@ -264,14 +267,14 @@ fn Plan.growth_to(self, mark: Mark, edit finder: Finder) -> List<Size>? {
 // would work out the risk for every number of plants on the way.
 fn Plan.longest_leap(self, edit finder: Finder) -> List<Size> {
   proved require finder.scheme == @scheme
-  claim finder.scheme == @scheme and @may_leap_to(result)
+  claim finder.scheme == @scheme and @may_leap_to(result) and @is_in_turn(result)
 
   if @growth_to(Mark.numbered(last_mark), edit finder) is some(to_targets) { return to_targets }
 
   var best = @allotments.map(each => each.plants), fits = 0, too_far = last_mark
   proof no_extra_space(@allotments, best, 0)
   while too_far - fits > 1 {
-    invariant finder.scheme == @scheme and @may_leap_to(best)
+    invariant finder.scheme == @scheme and @may_leap_to(best) and @is_in_turn(best)
 
     middle = (fits + too_far) / 2
     if @growth_to(Mark.numbered(middle), edit finder) is some(wanted) {
@@ -286,8 +289,8 @@ fn Plan.longest_leap(self, edit finder: Finder) -> List<Size> {
 }
 
 fn Plan.leap(edit self, edit finder: Finder) {
-  proved require finder.scheme == @scheme, @can_afford(@plants())
-  claim finder.scheme == @scheme and @continues(old self) and @can_afford(@plants())
+  proved require finder.scheme == @scheme, @can_afford(@plants()), @is_fair()
+  claim finder.scheme == @scheme and @continues(old self) and @can_afford(@plants()) and @is_fair()
 
   wanted = @longest_leap(edit finder)
   for at, plants in wanted {
@@ -302,11 +305,12 @@ fn Plan.leap(edit self, edit finder: Finder) {
 
   prove @plants() == wanted
   proof same_rivals(old self, self)
+  proof stays_fair(old self, self)
 }
 
 fn Plan.add_one_plant(edit self, at: Size) {
-  proved require @is_most_vulnerable(at), @can_afford(@plants())
-  claim @continues(old self) and @can_afford(@plants())
+  proved require @is_most_vulnerable(at), @is_next(at), @can_afford(@plants()), @is_fair()
+  claim @continues(old self) and @can_afford(@plants()) and @is_fair()
 
   @add_plants(at, 1)
   prove every rival: Rival {
@@ -316,6 +320,8 @@ fn Plan.add_one_plant(edit self, at: Size) {
   } by {
     one_more_plant(old self, rival, at, @plants())
   }
+
+  proof stays_fair(old self, self)
 }
 
 // `primed` may already know some of the risks, which only saves time.
@@ -375,6 +381,7 @@ pub fn share(
   proof every_rival_leads(plan)
   loop {
     invariant finder.scheme == scheme and plan.continues(start) and plan.can_afford(plan.plants())
+    invariant plan.is_fair()
 
     plan.leap(edit finder)
 
@@ -389,6 +396,14 @@ pub fn share(
         }
       } by {
         matched_or_can_grow(plan, rival)
+      }
+
+      prove every other: [Allotment] {
+        if plan.could_be(other) and plan.allotments.all(each => not each.can_grow(plan.spare)) {
+          rescued(other) <= rescued(plan.allotments)
+        }
+      } by {
+        rescues_most(plan, other)
       }
 
       at = plan.most_vulnerable() else return plan
