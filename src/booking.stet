@@ -3,6 +3,8 @@
 import ./collection { Space }
 import ./year { Year }
 
+part proofs/booking
+
 // Space in ten-thousandths, which may be far more than any field has.
 pub type Need = i128 where it >= 0
 
@@ -73,6 +75,19 @@ proof fn one_moves(year: Int, requests: [Request], before: [Year], at: Int, to: 
   if count > 0 { one_moves(year, requests, before, at, to, count - 1) }
 }
 
+// This choice gives each collection one of its own years, and `space` in it.
+pub spec fn is_roomy(
+  choice: [Year],
+  deadlines: [Year],
+  space: Int,
+  field: Space,
+  from: Year,
+) -> Bool {
+  choice.size == deadlines.size and every at, year in choice {
+    from <= year <= max(deadlines[at], from) and choice.count_of(year) * space <= field.units
+  }
+}
+
 // Returns the year of each request, or fails with the first to take its turn and find none.
 pub fn book(requests: [Request], field: Space, from: Year) -> List<Year> {
   claim if succeeds { result.size == requests.size }
@@ -89,8 +104,17 @@ pub fn book(requests: [Request], field: Space, from: Year) -> List<Year> {
     }
   }
 
+  // Only least plants can be refused. If all take the same space, no other choice would hold them.
+  claim if fails { requests.any(each => each.least > 0) }
+  claim every space: Need, choice: [Year] {
+    if fails and requests.all(each => each.least == space) {
+      not is_roomy(choice, requests.map(each => each.regrow_by), space, field, from)
+    }
+  }
+
   turns = requests.sorted_indexes((a, b) => (a.regrow_by, -a.need) < (b.regrow_by, -b.need))
   var years = List.filled(requests.size, from), booked = List<Load>()
+  spec var placed: [Int] = requests.map(_ => 0)
   for done, at in turns {
     invariant every other, request in requests {
       from <= years[other] <= max(request.regrow_by, from)
@@ -108,11 +132,41 @@ pub fn book(requests: [Request], field: Space, from: Year) -> List<Year> {
       }
     }
 
+    invariant placed.size == requests.size
+      and every turn in done..turns.size { placed[turns[turn]] == 0 }
+    invariant every other, year in placed {
+      year == 0
+        or Int(from) <= year < Int(from) + booked.size
+          and (done == turns.size or requests[other].regrow_by <= requests[turns[done]].regrow_by)
+    }
+
+    invariant every space: Need {
+      if requests.all(each => each.least == space) { is_tally(booked, placed, space, from) }
+    }
+
     Request { regrow_by, need, least } = requests[at]
     last = max(Int(regrow_by) - Int(from), 0)
     booked.grow_to(last + 1, Load {})
-    wait = best_year(booked[..=last], requests[at], field) else fail NoYear { position: at }
+    prove if requests.all(each => each.least == least) { is_tally(booked, placed, least, from) }
+    wait = best_year(booked[..=last], requests[at], field) else {
+      prove every choice: [Year] {
+        if requests.all(each => each.least == least) {
+          not is_roomy(choice, requests.map(each => each.regrow_by), least, field, from)
+        }
+      } by {
+        prove every year in Int(from)..=Int(from) + last {
+          booked[year - Int(from)].least + least > field.units
+            and booked[year - Int(from)].least == placed.count_of(year) * least
+        }
+
+        none_is_roomy(choice, requests.map(each => each.regrow_by), least, field, from, placed, at)
+      }
+
+      fail NoYear { position: at }
+    }
+
     booked[wait] = Load { need: booked[wait].need + need, least: booked[wait].least + least }
+    spec placed = placed.with_item_at(at, Int(from) + wait)
     spec before = years
     years[at] = Year(Int(from) + wait)
     prove every later in Int(from) + 1..=9999 {

@@ -75,7 +75,10 @@ fn requests(
   least_plants: LeastPlants,
 ) -> List<Request> {
   claim result.size == stocks.size
-  claim every at, stock in stocks { result[at].regrow_by == stock.regrow_by }
+  claim every at, stock in stocks {
+    result[at].regrow_by == stock.regrow_by
+      and result[at].least == least_plants * stock.collection.plant_space.units
+  }
 
   List.filled_by(stocks.size, at => {
     plant = i128(stocks[at].collection.plant_space.units)
@@ -143,13 +146,6 @@ fn season(
   Season { year, positions, plan: shared }
 }
 
-// Each collection has one of its own years, and every year has room for `space` for each.
-pub spec fn is_roomy(years: [Year], stocks: [Stock], space: Int, field: Space, from: Year) -> Bool {
-  years.size == stocks.size and every at, year in years {
-    from <= year <= max(stocks[at].regrow_by, from) and years.count_of(year) * space <= field.units
-  }
-}
-
 // Fails if booking finds no year that can hold some collection's least plants.
 pub fn spread(
   stocks: [Stock],
@@ -187,7 +183,13 @@ pub fn spread(
   // With equal plant spaces, it's refused only if no choice of years gives all the least plants.
   claim every plant: PlantSpace, years: [Year] {
     if fails and stocks.all(each => each.collection.plant_space == plant) {
-      not is_roomy(years, stocks, least_plants * plant.units, field, from)
+      not booking.is_roomy(
+        years,
+        stocks.map(each => each.regrow_by),
+        least_plants * plant.units,
+        field,
+        from,
+      )
     }
   }
 
