@@ -59,13 +59,16 @@ pub Refusal is Shown {
   fn text(self) -> Text { "{@name} can't be sown by {Int(@last_year)}, as {@crowded}" }
 }
 
-// The fewest plants that meet each target, or the most that a plan can give if that's too few.
-fn plants_needed(stocks: [Stock], edit finder: Finder) -> List<Size> {
-  claim finder.scheme == old finder.scheme and result.size == stocks.size
+// The fewest plants that meet each target, or the most that a plan can give if that's too few. The
+// finder knows the risks that were worked out on the way.
+fn plants_needed(stocks: [Stock], scheme: Scheme) -> (List<Size>, Finder) {
+  claim result.0.size == stocks.size and result.1.scheme == scheme
 
+  var finder = Finder(scheme)
   goals =
     stocks.map(each => Goal { collection: each.collection, level: each.collection.target.chance })
-  finder.fewest_plants(goals).map(fewest => fewest else max_plants)
+  needed = finder.fewest_plants(goals).map(fewest => fewest else max_plants)
+  (needed, finder)
 }
 
 fn requests(
@@ -103,6 +106,22 @@ fn positions_in(year: Year, booked: [Year]) -> List<Size> {
   positions
 }
 
+fn can_book(
+  least_plants: LeastPlants,
+  stocks: [Stock],
+  needed: [Size],
+  field: Space,
+  from: Year,
+) -> Bool {
+  claim result or least_plants > 0
+
+  _ = booking.book(requests(stocks, needed, field, least_plants), field, from) catch _ {
+    return false
+  }
+
+  true
+}
+
 // Returns the largest number of least plants below `refused` that gives a schedule. Each is tried,
 // since a different number changes the bookings, and so fewer plants may not fit where more do.
 fn room_below(
@@ -112,9 +131,13 @@ fn room_below(
   field: Space,
   from: Year,
 ) -> LeastPlants {
+  claim result == 0 or result < refused and can_book(result, stocks, needed, field, from)
+  claim every more in result + 1..refused { not can_book(more, stocks, needed, field, from) }
+
   for fewer in reverse 1..refused {
-    _ = booking.book(requests(stocks, needed, field, fewer), field, from) catch _ { continue }
-    return fewer
+    invariant every more in fewer..refused { not can_book(more, stocks, needed, field, from) }
+
+    if can_book(fewer, stocks, needed, field, from) { return fewer }
   }
 
   0
@@ -193,8 +216,14 @@ pub fn spread(
     }
   }
 
-  var finder = Finder(scheme)
-  needed = plants_needed(stocks, edit finder)
+  // What room_is_right needs to know.
+  claim fails == not can_book(least_plants, stocks, plants_needed(stocks, scheme).0, field, from)
+  claim if fails refusal {
+    refusal.crowded.room
+      == room_below(least_plants, stocks, plants_needed(stocks, scheme).0, field, from)
+  }
+
+  (needed, finder) = plants_needed(stocks, scheme)
   booked = booking.book(requests(stocks, needed, field, least_plants), field, from) catch unbooked {
     room = room_below(least_plants, stocks, needed, field, from)
     Stock { collection, regrow_by } = stocks[unbooked.position]
@@ -228,8 +257,9 @@ pub proof fn room_is_right(
 ) {
   claim if spread(stocks, field, scheme, from, least_plants) fails refusal {
     refusal.crowded.room < least_plants
-      and if refusal.crowded.room <= fewer < least_plants {
-        (spread(stocks, field, scheme, from, fewer) succeeds) == (fewer == refusal.crowded.room)
+      and (if spread(stocks, field, scheme, from, fewer) fails _ { fewer != refusal.crowded.room })
+      and if fewer < least_plants and spread(stocks, field, scheme, from, fewer) succeeds {
+        fewer <= refusal.crowded.room
       }
   }
 }
