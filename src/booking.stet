@@ -154,11 +154,6 @@ pub fn book(requests: [Request], field: Space, from: Year) -> List<Year> {
           not is_roomy(choice, requests.map(each => each.regrow_by), least, field, from)
         }
       } by {
-        prove every year in Int(from)..=Int(from) + last {
-          booked[year - Int(from)].least + least > field.units
-            and booked[year - Int(from)].least == placed.count_of(year) * least
-        }
-
         none_is_roomy(choice, requests.map(each => each.regrow_by), least, field, from, placed, at)
       }
 

@@ -274,6 +274,7 @@ fn Plan.longest_leap(self, edit finder: Finder) -> List<Size> {
   var best = @allotments.map(each => each.plants), fits = 0, too_far = last_mark
   proof no_extra_space(@allotments, best, 0)
   while too_far - fits > 1 {
+    // The best so far is always a leap that the plan could make.
     invariant finder.scheme == @scheme and @may_leap_to(best) and @is_in_turn(best)
 
     middle = (fits + too_far) / 2

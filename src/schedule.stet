@@ -135,8 +135,6 @@ fn room_below(
   claim every more in result + 1..refused { not can_book(more, stocks, needed, field, from) }
 
   for fewer in reverse 1..refused {
-    invariant every more in fewer..refused { not can_book(more, stocks, needed, field, from) }
-
     if can_book(fewer, stocks, needed, field, from) { return fewer }
   }
 

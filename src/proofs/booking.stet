@@ -29,19 +29,6 @@ proof fn one_year_more(last: Int, choice: [Year], placed: [Int], from: Year) {
     == placed.count(year => Int(from) <= year <= last - 1) + placed.count_of(last)
 }
 
-proof fn one_too_many(last: Int, choice: [Year], placed: [Int], from: Year, at: Int, end: Int) {
-  require 0 <= end <= choice.size == placed.size, 0 <= at < placed.size, placed[at] == 0
-  require every other, year in choice {
-    if other == at or placed[other] != 0 { from <= year and Int(year) <= last }
-  }
-
-  decreases end
-  claim choice[..end].count(year => from <= year and Int(year) <= last)
-    >= placed[..end].count(year => Int(from) <= year <= last) + if at < end { 1 } else { 0 }
-
-  if end > 0 { one_too_many(last, choice, placed, from, at, end - 1) }
-}
-
 proof fn none_is_roomy(
   choice: [Year],
   deadlines: [Year],
@@ -60,9 +47,5 @@ proof fn none_is_roomy(
 
   claim not is_roomy(choice, deadlines, space, field, from)
 
-  if is_roomy(choice, deadlines, space, field, from) {
-    prove every year in Int(from)..=last { choice.count_of(Year(year)) * space <= field.units }
-    fewer_by(last, choice, placed, from)
-    one_too_many(last, choice, placed, from, at, placed.size)
-  }
+  if is_roomy(choice, deadlines, space, field, from) { fewer_by(last, choice, placed, from) }
 }

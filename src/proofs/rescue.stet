@@ -79,8 +79,6 @@ proof fn room_for_waiting(plan: Plan, at: Int) {
   require plan.is_fair(), 0 <= at < plan.allotments.size, plan.allotments[at].is_waiting()
   claim plan.allotments[at].can_grow(plan.spare)
     == (first_plants(plan.allotments) + plan.allotments[at].size() <= plan.field.units)
-
-  beyond_first_plants(plan.allotments, plan.allotments.size)
 }
 
 proof fn more_first_plants(fewer: [Allotment], more: [Allotment], end: Int) {
