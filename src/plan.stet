@@ -105,6 +105,14 @@ pub spec fn Plan.could_be(self, other: [Allotment]) -> Bool {
     and every at, allotment in other { allotment.collection == @allotments[at].collection }
 }
 
+pub spec fn Plan.rescues_most(self) -> Bool {
+  opaque
+
+  every other: [Allotment] {
+    if @could_be(other) { rescued(other) <= rescued(@allotments) }
+  }
+}
+
 // The space that's left once every collection has the least plants.
 fn spare_at_start(collections: [Collection], field: Space, least_plants: LeastPlants) -> Space {
   one_of_each = collections.sum(each => i128(each.plant_space.units))
@@ -370,11 +378,7 @@ pub fn share(
   }
 
   // No other sharing gives a plant to more of the collections that need one.
-  claim if succeeds {
-    every other: [Allotment] {
-      if result.could_be(other) { rescued(other) <= rescued(result.allotments) }
-    }
-  }
+  claim if succeeds { result.rescues_most() }
 
   var plan = Plan.start(collections, field, scheme, least_plants)
   var finder = primed else Finder(scheme)
@@ -399,14 +403,7 @@ pub fn share(
         matched_or_can_grow(plan, rival)
       }
 
-      prove every other: [Allotment] {
-        if plan.could_be(other) and plan.allotments.all(each => not each.can_grow(plan.spare)) {
-          rescued(other) <= rescued(plan.allotments)
-        }
-      } by {
-        rescues_most(plan, other)
-      }
-
+      prove if plan.is_finished() { plan.rescues_most() } by { finished_fairly(plan) }
       at = plan.most_vulnerable() else return plan
       plan.add_one_plant(at)
     }

@@ -150,7 +150,7 @@ fn season(
   finder: Finder,
 ) -> Season {
   claim result.year == year and result.plan.field == field and result.plan.scheme == finder.scheme
-  claim result.plan.least_plants == least_plants
+  claim result.plan.least_plants == least_plants and result.plan.rescues_most()
   claim every at, own_year in booked { own_year != year or result.positions.has(at) }
   claim every row, at in result.positions {
     at < min(booked.size, stocks.size)
@@ -196,6 +196,11 @@ pub fn spread(
   // Each year is shared with the same least plants, and so every collection has that many.
   claim if succeeds {
     every each in result.seasons { each.plan.least_plants == least_plants }
+  }
+
+  // No other sharing of a year's field gives a plant to more of its collections that need one.
+  claim if succeeds {
+    every each in result.seasons { each.plan.rescues_most() }
   }
 
   // Only the least plants can have a schedule refused.

@@ -131,9 +131,12 @@ proof fn cost_of_rescues(ours: [Allotment], theirs: [Allotment], size: Int, end:
   if end > 0 { cost_of_rescues(ours, theirs, size, end - 1) }
 }
 
-proof fn rescues_most(plan: Plan, other: [Allotment]) {
-  require plan.is_fair(), plan.could_be(other)
-  require every each in plan.allotments { not each.can_grow(plan.spare) }
+spec fn Plan.is_finished(self) -> Bool {
+  every each in @allotments { not each.can_grow(@spare) }
+}
+
+proof fn none_rescues_more(plan: Plan, other: [Allotment]) {
+  require plan.is_fair(), plan.is_finished(), plan.could_be(other)
   claim rescued(other) <= rescued(plan.allotments)
 
   if plan.allotments.find_min_by(each => (not each.is_waiting(), each.size())) is some(next)
@@ -141,5 +144,16 @@ proof fn rescues_most(plan: Plan, other: [Allotment]) {
     room_for_waiting(plan, next)
     beyond_first_plants(other, other.size)
     cost_of_rescues(plan.allotments, other, plan.allotments[next].size(), other.size)
+  }
+}
+
+proof fn finished_fairly(plan: Plan) {
+  require plan.is_fair(), plan.is_finished()
+  claim plan.rescues_most()
+
+  prove every other: [Allotment] {
+    if plan.could_be(other) { rescued(other) <= rescued(plan.allotments) }
+  } by {
+    none_rescues_more(plan, other)
   }
 }
