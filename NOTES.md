@@ -38,8 +38,9 @@ a miss, but it could name a collection that only just meets its target.
   field.
 - A variant is lost when no seed drawn for the next planting carries it.
 - About ten regrowings are enough. More are allowed, but may be slow.
-- A tie in risk, as shown, goes to the collection with the fewest plants, and then to the first listed.
-  Among those with no plants yet, the smallest plant space goes first, and then the first listed.
+- A tie in risk, as shown, goes to the collection with the fewest plants, and then to the first
+  listed. Among those with no plants yet, the smallest plant space goes first, and then the first
+  listed.
 - Space that's too small for the most vulnerable collection's next plant goes to the next that fits.
 - Space that no target needs is left spare.
 - A collection with no plants has a 100% chance of loss. A target of 100% therefore gets it just
