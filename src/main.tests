@@ -1,18 +1,14 @@
 // These tests run the real main on a simulated machine.
-import server/scenarios { CommandResult, run_command, start_command, write_file }
+import server/scenarios { CommandResult, run_command, start_command }
 import ./ancestors
+import ./commands/tool { is_refusal, rows_of, run_on_list, with_tool }
 import ./percent
 
-const list = """
+const two_crops = """
   name,frequency,pollination,target,plant_space
   Barley,50%,self,25%,0.5
   Bean,20%,self,,1
   """
-
-fn with_tool(scene: fn()) {
-  files = [("list.csv", list), ("bad.csv", "{list}\nRye,5,cross,,")]
-  scenarios.run(main, autostart: false, files: files.map(x => (x.0, x.1.bytes)), scene)
-}
 
 // One plant at one half starts as 1:2:1, and half of the mixed ones are pure after each regrowing.
 test "counts prints exact fractions" with scenarios {
@@ -88,7 +84,7 @@ test "plan stops when every target is met" with scenarios {
 
     """
   with_tool(() => {
-    expect run_command("plan list.csv --space 10.5 --regrowings 1 --target 52%")
+    expect run_on_list("plan", two_crops, "--space 10.5 --regrowings 1 --target 52%")
       == CommandResult { stdout: expected }
   })
 }
@@ -111,7 +107,7 @@ test "plan names those that miss their targets, the worst first, and exits with 
 
     """
   with_tool(() => {
-    expect run_command("plan list.csv --space 3 --regrowings 1 --harvest pooled")
+    expect run_on_list("plan", two_crops, "--space 3 --regrowings 1 --harvest pooled")
       == CommandResult { exit_code: 1, stdout: expected }
   })
 }
@@ -120,14 +116,9 @@ test "plan names those that miss their targets, the worst first, and exits with 
 test "a chance that's exactly at the target meets it, however many regrowings" with scenarios {
   regrowings = each(20, 21, 100)
   with_tool(() => {
-    outcome = run_command("plan list.csv --space 1 --target 100% --regrowings {regrowings}")
+    outcome = run_on_list("plan", two_crops, "--space 1 --target 100% --regrowings {regrowings}")
     expect outcome.exit_code == 0 and outcome.stdout.contains("25.0000%     25%")
   })
-}
-
-// The words on each line that starts with `first`.
-fn rows_of(report: Str, first: Str) -> List<List<Text>> {
-  report.lines().map(line => line.words().map(word => "{word}")).filter(row => row.first() == first)
 }
 
 fn traced(plot: Plot, harvest: Harvest, regrowings: Size) -> Text {
@@ -155,8 +146,8 @@ test "compare prints what tracing ancestors gives" with scenarios {
 test "so does plan, and the plants that it says are needed are just enough" with scenarios {
   (harvest, option): (Harvest, Str) = each((:pooled, "pooled"), (:one_seed, "one-seed"))
   with_tool(() => {
-    write_file("millet.csv", "name,frequency,pollination\nMillet,2%,cross")
-    report = run_command("plan millet.csv --space 105 --regrowings 2 --harvest {option}")
+    text = "name,frequency,pollination\nMillet,2%,cross"
+    report = run_on_list("plan", text, "--space 105 --regrowings 2 --harvest {option}")
     expect report.exit_code == 1
     [planted, missed] = rows_of(report.stdout, "Millet") else panic("it's in both tables")
     expect planted[3..]
@@ -169,16 +160,15 @@ test "so does plan, and the plants that it says are needed are just enough" with
   })
 }
 
-// Plans a field of 100 for a collection that needs 59 plants, or 90 for a target of 1%.
-fn plan_with_column(heading: Str, cell: Str) -> CommandResult {
-  write_file("teff.csv", "name,frequency,pollination,\"{heading}\"\nTeff,5%,self,{cell}")
-  run_command("plan teff.csv --space 100")
+// Teff needs 59 plants, or 90 for a target of 1%.
+fn teff_with_column(heading: Str, cell: Str) -> Text {
+  "name,frequency,pollination,\"{heading}\"\nTeff,5%,self,{cell}"
 }
 
 test "only 25 plants of size 4 fit, however their heading is spaced" with scenarios {
   heading = each("Plant\nspace", "Plant\u{a0}space", "Plant  space", "plant_space\u{a0}")
   with_tool(() => {
-    outcome = plan_with_column(heading, "4")
+    outcome = run_on_list("plan", teff_with_column(heading, "4"), "--space 100")
     expect rows_of(outcome.stdout, "Teff")[0][3..5] == ["25", "100"]
     expect outcome.exit_code == 1 and outcome.stderr == ""
   })
@@ -187,17 +177,17 @@ test "only 25 plants of size 4 fit, however their heading is spaced" with scenar
 test "plan says which columns it ignored" with scenarios {
   (heading, cell) = each(("Area (m2)", "4"), ("targte", "1"))
   with_tool(() => {
-    expect plan_with_column(heading, cell).stderr
-      == "regrow: teff.csv: ignored the column '{heading}'. "
+    expect run_on_list("plan", teff_with_column(heading, cell), "--space 100").stderr
+      == "regrow: list.csv: ignored the column '{heading}'. "
         + "Only name, frequency, pollination, target and plant_space are read.\n"
   })
 }
 
 test "each is named once, and can't send the terminal a color code" with scenarios {
+  text = "name,frequency,pollination,Notes,,Notes,\u{1b}[8m\nTeff,5%,self,,,,"
   with_tool(() => {
-    write_file("a.csv", "name,frequency,pollination,Notes,,Notes,\u{1b}[8m\nTeff,5%,self,,,,")
-    expect run_command("plan a.csv --space 100").stderr
-      .starts_with(`regrow: a.csv: ignored the columns 'Notes', '\x1b[8m'. Only`)
+    expect run_on_list("plan", text, "--space 100").stderr
+      .starts_with(`regrow: list.csv: ignored the columns 'Notes', '\x1b[8m'. Only`)
   })
 }
 
@@ -225,42 +215,36 @@ test "whatever its heading, a column is read, or refused if it comes close, or s
   heading = letters.map(letter => letter.0).join("")
   unspaced = letters.filter(letter => not letter.1).map(letter => letter.0).join("")
   with_tool(() => {
-    outcome = plan_with_column(heading, cell)
+    outcome = run_on_list("plan", teff_with_column(heading, cell), "--space 100")
     if unspaced == column {
-      expect outcome == plan_with_column(column.lower_ascii(), cell)
+      spelled_right = teff_with_column(column.lower_ascii(), cell)
+      expect outcome == run_on_list("plan", spelled_right, "--space 100")
     } else if unspaced.lower_ascii().contains(stem) {
       expect is_refusal(outcome, ["no {column.lower_ascii()} column", sheet.visible(heading)])
     } else {
       expect outcome.stderr.contains("ignored the column")
-      expect outcome.stdout == plan_with_column("notes", cell).stdout
+      as_notes = run_on_list("plan", teff_with_column("notes", cell), "--space 100")
+      expect outcome.stdout == as_notes.stdout
     }
   })
 }
 
-test "plan refuses wrong input" with scenarios {
-  (arguments, message) = each(
-    ("none.csv --space 3", "no such file"),
-    ("bad.csv --space 3", "bad.csv: frequency: must be above 0 and below 1"),
-    ("list.csv", "--space"),
-    ("list.csv --space -1", "--space: can't be negative"),
-    ("list.csv --space 3 --target 0", "--target must be from 0.0001% to 100%"),
-  )
+test "plan refuses a file that isn't there" with scenarios {
   with_tool(() => {
-    outcome = run_command("plan {arguments}")
-    expect outcome.exit_code == 2 and outcome.stdout == ""
-    expect outcome.stderr.contains(message)
+    expect is_refusal(run_command("plan none.csv --space 3"), ["no such file"])
   })
 }
 
-fn plan_for(text: Str, options: Str) -> CommandResult {
-  write_file("mine.csv", text)
-  run_command("plan mine.csv {options}")
-}
-
-fn is_refusal(outcome: CommandResult, phrases: [Text]) -> Bool {
-  outcome.exit_code == 2
-    and outcome.stdout == ""
-    and phrases.all(phrase => outcome.stderr.contains(phrase))
+test "plan refuses a wrong cell or option" with scenarios {
+  (more_rows, options, message) = each(
+    ("\nRye,5,cross,,", "--space 3", "list.csv: frequency: must be above 0 and below 1"),
+    ("", "", "--space"),
+    ("", "--space -1", "--space: can't be negative"),
+    ("", "--space 3 --target 0", "--target must be from 0.0001% to 100%"),
+  )
+  with_tool(() => {
+    expect is_refusal(run_on_list("plan", "{two_crops}{more_rows}", options), [message])
+  })
 }
 
 test "ditto marks that would join two collections are refused" with scenarios {
@@ -272,21 +256,21 @@ test "ditto marks that would join two collections are refused" with scenarios {
     Lentil,Chile,20%,self
     """
   with_tool(() => {
-    expect is_refusal(plan_for(text, "--space 300"), ["line 3", "quotation marks"])
+    expect is_refusal(run_on_list("plan", text, "--space 300"), ["line 3", "quotation marks"])
   })
 }
 
 test "a forgotten plant space is refused" with scenarios {
   text = "name,frequency,pollination,plant_space\nBean,5%,self,\nMaize,5%,cross,2500\n"
   with_tool(() => {
-    expect is_refusal(plan_for(text, "--space 225100"), ["line 2", "plant_space"])
+    expect is_refusal(run_on_list("plan", text, "--space 225100"), ["line 2", "plant_space"])
   })
 }
 
 test "a heading with a unit is refused, with both ways to correct it" with scenarios {
   text = "name,frequency,pollination,Plant space (m2)\nBarley,5%,self,4\n"
   with_tool(() => {
-    expect is_refusal(plan_for(text, "--space 100"), [
+    expect is_refusal(run_on_list("plan", text, "--space 100"), [
       "'Plant space (m2)'",
       "rename",
       "add a plant_space column, which may be blank",
@@ -300,7 +284,7 @@ test "a target of 1 is refused, in the list or as an option" with scenarios {
     ("name,frequency,pollination\nBarley,5%,self\n", "--space 200 --target 1.0"),
   )
   with_tool(() => {
-    expect is_refusal(plan_for(text, options), ["write 1% or 100%"])
+    expect is_refusal(run_on_list("plan", text, options), ["write 1% or 100%"])
   })
 }
 
@@ -328,7 +312,7 @@ test "long notes, blank columns and headings like those that are there still giv
 
     """
   with_tool(() => {
-    outcome = plan_for(text, "--space 100")
+    outcome = run_on_list("plan", text, "--space 100")
     expect outcome.exit_code == 0 and outcome.stdout == expected
     expect outcome.stderr.contains("ignored the columns 'notes', 'Target trait', 'Row spacing'.")
   })
@@ -363,7 +347,8 @@ test "compare takes just that many, and a plan may have more" with scenarios {
     ) == CommandResult { stdout: expected }
 
     text = "name,frequency,pollination\nTeff,0.001%,self"
-    expect rows_of(plan_for(text, "--space 200000 --regrowings 0").stdout, "Teff")[0][3] == "200000"
+    expect rows_of(run_on_list("plan", text, "--space 200000 --regrowings 0").stdout, "Teff")[0][3]
+      == "200000"
   })
 }
 
@@ -378,9 +363,7 @@ test "a wrong option is refused by name" with scenarios {
     ("--frequency 5% --pollination self --plants 2 --regrowings -1", "--regrowings"),
   )
   with_tool(() => {
-    outcome = run_command("{command} {arguments}")
-    expect outcome.exit_code == 2 and outcome.stdout == ""
-    expect outcome.stderr.contains(message)
+    expect is_refusal(run_command("{command} {arguments}"), [message])
   })
 }
 
@@ -390,11 +373,6 @@ test "a reader that goes away ends the tool with 141" with scenarios {
     process.close_output()
     expect process.wait_for_exit(1m) == 141
   })
-}
-
-fn schedule_for(text: Str, options: Str) -> CommandResult {
-  write_file("mine.csv", text)
-  run_command("schedule mine.csv {options}")
 }
 
 const dated_list = """
@@ -437,7 +415,8 @@ test "schedule sows each collection as late as there's room for it" with scenari
 
     """
   with_tool(() => {
-    expect schedule_for(dated_list, "--from 2027 --space 100") == CommandResult { stdout: expected }
+    expect run_on_list("schedule", dated_list, "--from 2027 --space 100")
+      == CommandResult { stdout: expected }
   })
 }
 
@@ -485,7 +464,7 @@ test "with no room in any year, it takes the least booked, and lists all misses 
 
     """
   with_tool(() => {
-    expect schedule_for(text, "--from 2027 --space 80")
+    expect run_on_list("schedule", text, "--from 2027 --space 80")
       == CommandResult { exit_code: 1, stdout: expected }
   })
 }
@@ -523,10 +502,10 @@ test "a collection that needs more than the field keeps the others away" with sc
     Wild oat    90.4793%      5%     100           2995  2028
 
     """
-  warning = "regrow: mine.csv: ignored the column 'origin'. "
+  warning = "regrow: list.csv: ignored the column 'origin'. "
     + "Only name, frequency, pollination, target, plant_space and regrow_by are read.\n"
   with_tool(() => {
-    expect schedule_for(text, "--from 2027 --space 100")
+    expect run_on_list("schedule", text, "--from 2027 --space 100")
       == CommandResult { exit_code: 1, stdout: expected, stderr: warning }
   })
 }
@@ -561,8 +540,11 @@ test "schedule takes plan's options, and books by space" with scenarios {
 
     """
   with_tool(() => {
-    expect schedule_for(text, "--from 2030 --space 5 --harvest pooled --regrowings 2 --target 10%")
-      == CommandResult { exit_code: 1, stdout: expected }
+    expect run_on_list(
+      "schedule",
+      text,
+      "--from 2030 --space 5 --harvest pooled --regrowings 2 --target 10%",
+    ) == CommandResult { exit_code: 1, stdout: expected }
   })
 }
 
@@ -602,7 +584,7 @@ test "schedule shows collections that have no room, need no plants or need too m
 
     """
   with_tool(() => {
-    expect schedule_for(text, "--from 2027 --space 30")
+    expect run_on_list("schedule", text, "--from 2027 --space 30")
       == CommandResult { exit_code: 1, stdout: expected }
   })
 }
@@ -621,7 +603,7 @@ test "schedule refuses wrong input" with scenarios {
   )
   with_tool(() => {
     expect is_refusal(
-      schedule_for("name,frequency,pollination,regrow_by\n{rows}", options),
+      run_on_list("schedule", "name,frequency,pollination,regrow_by\n{rows}", options),
       phrases,
     )
   })
@@ -643,12 +625,12 @@ test "plan still ignores regrow_by, and has no --from" with scenarios {
     Every collection meets its target.
 
     """
-  warning = "regrow: mine.csv: ignored the column 'regrow_by'. "
+  warning = "regrow: list.csv: ignored the column 'regrow_by'. "
     + "Only name, frequency, pollination, target and plant_space are read.\n"
   with_tool(() => {
-    expect plan_for(dated_list, "--space 250")
+    expect run_on_list("plan", dated_list, "--space 250")
       == CommandResult { stdout: expected, stderr: warning }
-    expect is_refusal(plan_for(dated_list, "--space 250 --from 2027"), ["--from"])
+    expect is_refusal(run_on_list("plan", dated_list, "--space 250 --from 2027"), ["--from"])
   })
 }
 
@@ -675,7 +657,7 @@ test "every collection gets the least plants, even with a target of 100%" with s
 
     """
   with_tool(() => {
-    expect plan_for(common_list, "--space 200 --least-plants 30")
+    expect run_on_list("plan", common_list, "--space 200 --least-plants 30")
       == CommandResult { stdout: expected }
   })
 }
@@ -696,7 +678,8 @@ test "least plants of 0 give the same plan as none do" with scenarios {
 
     """
   with_tool(() => {
-    expect plan_for(common_list, "--space 200 {option}") == CommandResult { stdout: expected }
+    expect run_on_list("plan", common_list, "--space 200 {option}")
+      == CommandResult { stdout: expected }
   })
 }
 
@@ -727,7 +710,7 @@ test "the least plants come first, even if the worst-off is then less safe" with
 
     """
   with_tool(() => {
-    expect plan_for(text, "--space 70 --least-plants 20")
+    expect run_on_list("plan", text, "--space 70 --least-plants 20")
       == CommandResult { exit_code: 1, stdout: expected }
   })
 }
@@ -750,7 +733,7 @@ test "the least plants go with a pooled harvest and crossing plants too" with sc
 
     """
   with_tool(() => {
-    expect plan_for(text, "--space 40 --least-plants 6 --harvest pooled --regrowings 2")
+    expect run_on_list("plan", text, "--space 40 --least-plants 6 --harvest pooled --regrowings 2")
       == CommandResult { stdout: expected }
   })
 }
@@ -788,7 +771,7 @@ test "schedule books space for the least plants" with scenarios {
 
     """
   with_tool(() => {
-    expect schedule_for(text, "--space 110 --from 2027 --least-plants 30")
+    expect run_on_list("schedule", text, "--space 110 --from 2027 --least-plants 30")
       == CommandResult { stdout: expected }
   })
 }
@@ -821,7 +804,7 @@ test "a year that's booked past the field still gives each the least plants" wit
 
     """
   with_tool(() => {
-    expect schedule_for(text, "--space 70 --from 2027 --least-plants 20")
+    expect run_on_list("schedule", text, "--space 70 --from 2027 --least-plants 20")
       == CommandResult { exit_code: 1, stdout: expected }
   })
 }
@@ -829,8 +812,8 @@ test "a year that's booked past the field still gives each the least plants" wit
 test "least plants that aren't a whole number from 0 to 1000 are refused" with scenarios {
   option = "--least-plants {each("1001", "2.5", "5.0", "-1", "ten", "10%", "1e2", "")}"
   with_tool(() => {
-    expect is_refusal(plan_for(common_list, "--space 9000 {option}"), ["--least-plants"])
-    expect is_refusal(schedule_for(dated_list, "--space 9000 --from 2027 {option}"), [
+    expect is_refusal(run_on_list("plan", common_list, "--space 9000 {option}"), ["--least-plants"])
+    expect is_refusal(run_on_list("schedule", dated_list, "--space 9000 --from 2027 {option}"), [
       "--least-plants",
     ])
   })
@@ -838,22 +821,22 @@ test "least plants that aren't a whole number from 0 to 1000 are refused" with s
 
 test "1000 least plants may fill the field, but a plan that would exceed it is refused"
     with scenarios {
-  message = "regrow: mine.csv: "
+  message = "regrow: list.csv: "
     + "the field has room for 999 plants of each collection, which is below --least-plants\n"
   with_tool(() => {
-    expect plan_for(common_list, "--space 4000 --least-plants 1000").stdout
+    expect run_on_list("plan", common_list, "--space 4000 --least-plants 1000").stdout
       .contains("4000 planted and 0 spare")
-    expect plan_for(common_list, "--space 3999.9999 --least-plants 1000")
+    expect run_on_list("plan", common_list, "--space 3999.9999 --least-plants 1000")
       == CommandResult { exit_code: 2, stderr: message }
   })
 }
 
 // Bean and Teff both have only 2027.
 test "so is a schedule with a year that would exceed it" with scenarios {
-  message = "regrow: mine.csv: Bean can't be sown by 2027, as "
+  message = "regrow: list.csv: Bean can't be sown by 2027, as "
     + "the field has room for 50 plants of each collection, which is below --least-plants\n"
   with_tool(() => {
-    expect schedule_for(dated_list, "--space 100 --from 2027 --least-plants 51")
+    expect run_on_list("schedule", dated_list, "--space 100 --from 2027 --least-plants 51")
       == CommandResult { exit_code: 2, stderr: message }
   })
 }
@@ -899,7 +882,8 @@ test "a large plant that's listed first doesn't take the field from small ones" 
 
     """
   with_tool(() => {
-    expect plan_for(text, "--space 100") == CommandResult { exit_code: 1, stdout: expected }
+    expect run_on_list("plan", text, "--space 100")
+      == CommandResult { exit_code: 1, stdout: expected }
   })
 }
 
@@ -932,7 +916,7 @@ test "in a schedule's year too, the smallest plants are the first to be sown" wi
 
     """
   with_tool(() => {
-    expect schedule_for(text, "--space 10 --from 2027")
+    expect run_on_list("schedule", text, "--space 10 --from 2027")
       == CommandResult { exit_code: 1, stdout: expected }
   })
 }
@@ -948,10 +932,10 @@ test "a filled column with no heading is named by its number" with scenarios {
     Every collection meets its target.
 
     """
-  warning = "regrow: mine.csv: ignored the column 'column 4'. "
+  warning = "regrow: list.csv: ignored the column 'column 4'. "
     + "Only name, frequency, pollination, target and plant_space are read.\n"
   with_tool(() => {
-    expect plan_for("name,frequency,pollination,\nBean,5%,self,4\n", "--space 100")
+    expect run_on_list("plan", "name,frequency,pollination,\nBean,5%,self,4\n", "--space 100")
       == CommandResult { stdout: expected, stderr: warning }
   })
 }
@@ -963,7 +947,7 @@ test "so is each in a schedule's list, in the columns' order, but not a blank on
     1,Pea, ,5%,,self,4,2028,
     """
   with_tool(() => {
-    outcome = schedule_for(text, "--space 100 --from 2027")
+    outcome = run_on_list("schedule", text, "--space 100 --from 2027")
     expect outcome.exit_code == 0
     expect outcome.stderr.contains("the columns 'column 1', 'Notes', 'column 7', 'column 1'. Only")
   })
@@ -981,9 +965,9 @@ const five_list = """
 test "the number that a refusal gives isn't refused in its turn" with scenarios {
   options = "--space 100 --from 2027 --least-plants"
   with_tool(() => {
-    refusal = schedule_for(five_list, "{options} 50")
+    refusal = run_on_list("schedule", five_list, "{options} 50")
     (_, some(rest)) = refusal.stderr.cut_text("room for ") else panic("it's refused")
-    expect schedule_for(five_list, "{options} {rest.cut(' ').0}").exit_code == 1
+    expect run_on_list("schedule", five_list, "{options} {rest.cut(' ').0}").exit_code == 1
   })
 }
 
@@ -1017,7 +1001,7 @@ test "a collection keeps away from a year that can't hold its least plants" with
 
     """
   with_tool(() => {
-    expect schedule_for(text, "--space 100 --from 2027 --least-plants 40")
+    expect run_on_list("schedule", text, "--space 100 --from 2027 --least-plants 40")
       == CommandResult { exit_code: 1, stdout: expected }
   })
 }
@@ -1047,8 +1031,8 @@ test "five collections that are refused with 50 least plants have room for 33" w
     """
   options = "--space 100 --from 2027 --least-plants"
   with_tool(() => {
-    expect is_refusal(schedule_for(five_list, "{options} 50"), ["room for 33 plants"])
-    expect schedule_for(five_list, "{options} 33")
+    expect is_refusal(run_on_list("schedule", five_list, "{options} 50"), ["room for 33 plants"])
+    expect run_on_list("schedule", five_list, "{options} 33")
       == CommandResult { exit_code: 1, stdout: expected }
   })
 }
@@ -1062,10 +1046,10 @@ test "a refusal names the first to find no year, and an overdue one has only the
     Lentil,50%,self,2021
     Flax,50%,self,2030
     """
-  message = "regrow: mine.csv: Lentil can't be sown by 2027, as "
+  message = "regrow: list.csv: Lentil can't be sown by 2027, as "
     + "the field has room for 33 plants of each collection, which is below --least-plants\n"
   with_tool(() => {
-    expect schedule_for(text, "--space 100 --from 2027 --least-plants 40")
+    expect run_on_list("schedule", text, "--space 100 --from 2027 --least-plants 40")
       == CommandResult { exit_code: 2, stderr: message }
   })
 }
@@ -1074,7 +1058,7 @@ test "a refusal may have room for one plant, or none" with scenarios {
   (space, room) = each(("100", "room for 1 plant of"), ("100.0001", "room for 0 plants of"))
   text = "name,frequency,pollination,plant_space,regrow_by\nDate palm,5%,self,{space},2030"
   with_tool(() => {
-    outcome = schedule_for(text, "--space 100 --from 2027 --least-plants 2")
+    outcome = run_on_list("schedule", text, "--space 100 --from 2027 --least-plants 2")
     expect is_refusal(outcome, ["Date palm", "by 2030", room])
   })
 }
@@ -1107,7 +1091,7 @@ test "a plant that's larger than the field keeps no year from the others" with s
 
     """
   with_tool(() => {
-    expect schedule_for(text, "--space 100 --from 2027")
+    expect run_on_list("schedule", text, "--space 100 --from 2027")
       == CommandResult { exit_code: 1, stdout: expected }
   })
 }
@@ -1122,8 +1106,10 @@ test "the room is the largest number that works, even if a smaller one doesn't" 
     """
   options = "--space 24 --from 2027 --least-plants"
   with_tool(() => {
-    expect is_refusal(schedule_for(text, "{options} {each(7, 10, 1000)}"), ["room for 6 plants"])
-    expect schedule_for(text, "{options} 6").exit_code == 1
-    expect is_refusal(schedule_for(text, "{options} 5"), ["Squash", "room for 4 plants"])
+    expect is_refusal(run_on_list("schedule", text, "{options} {each(7, 10, 1000)}"), [
+      "room for 6 plants",
+    ])
+    expect run_on_list("schedule", text, "{options} 6").exit_code == 1
+    expect is_refusal(run_on_list("schedule", text, "{options} 5"), ["Squash", "room for 4 plants"])
   })
 }
