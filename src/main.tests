@@ -1,74 +1,13 @@
 // These tests run the real main on a simulated machine.
 import server/scenarios { CommandResult, run_command, start_command }
 import ./ancestors
-import ./commands/tool { is_refusal, rows_of, run_on_list, with_tool }
-import ./percent
+import ./commands/tool { is_refusal, millet, rows_of, run_on_list, traced, with_tool }
 
 const two_crops = """
   name,frequency,pollination,target,plant_space
   Barley,50%,self,25%,0.5
   Bean,20%,self,,1
   """
-
-// One plant at one half starts as 1:2:1, and half of the mixed ones are pure after each regrowing.
-test "counts prints exact fractions" with scenarios {
-  expected = """
-    1 cross-pollinated plant, with a variant at 50%
-    Copies of it after 2 regrowings with one seed per plant:
-
-    copies     chance  exactly
-         0   43.7500%  7/16
-         1   12.5000%  1/8
-         2   43.7500%  7/16
-     total  100.0000%  1
-
-    Expected frequency: 1/2
-
-    """
-  with_tool(() => {
-    expect run_command("counts --frequency 0.5 --pollination cross --plants 1 --regrowings 2")
-      == CommandResult { stdout: expected }
-  })
-}
-
-// Two lines are mixed 4/9 of the time, and pooling then loses either one a quarter of the time.
-test "a pure line has two copies or none" with scenarios {
-  expected = """
-    2 self-pollinated plants, with a variant at 1/3
-    Copies of it after 1 regrowing with a pooled harvest:
-
-    copies     chance  exactly
-         0   55.5556%  5/9
-         2   22.2223%  2/9
-         4   22.2223%  2/9
-     total  100.0000%  1
-
-    Expected frequency: 1/3
-
-    """
-  arguments = "--frequency 1/3 --pollination self --plants 2 --regrowings 1 --harvest pooled"
-  with_tool(() => {
-    expect run_command("counts {arguments}") == CommandResult { stdout: expected }
-  })
-}
-
-// With two lines at one half, pooling leaves (1 - 1/2^(n + 1)) / 2 lost after n regrowings.
-test "compare shows both harvests after each regrowing" with scenarios {
-  expected = """
-    2 self-pollinated plants, with a variant at 50%
-    Chance that it's lost:
-
-    regrowings    pooled  one seed per plant
-             0  25.0000%            25.0000%
-             1  37.5000%            25.0000%
-             2  43.7500%            25.0000%
-
-    """
-  with_tool(() => {
-    expect run_command("compare --frequency 50% --pollination self --plants 2 --regrowings 2")
-      == CommandResult { stdout: expected }
-  })
-}
 
 // Beans are lost 0.8^n of the time with one seed per plant, which first meets 52% at n = 3.
 test "plan stops when every target is met" with scenarios {
@@ -118,28 +57,6 @@ test "a chance that's exactly at the target meets it, however many regrowings" w
   with_tool(() => {
     outcome = run_on_list("plan", two_crops, "--space 1 --target 100% --regrowings {regrowings}")
     expect outcome.exit_code == 0 and outcome.stdout.contains("25.0000%     25%")
-  })
-}
-
-fn traced(plot: Plot, harvest: Harvest, regrowings: Size) -> Text {
-  percent.text(ancestors.risk_of(Plot { ..plot, harvest }, regrowings))
-}
-
-const millet = Plot {
-  frequency: Frequency { parts: 1, whole: 50 },
-  pollination: :crossing,
-  harvest: :pooled,
-  plants: 105,
-}
-
-// The proofs stop before printing, so these follow a large plot's numbers all the way out.
-test "compare prints what tracing ancestors gives" with scenarios {
-  with_tool(() => {
-    report = run_command("compare --frequency 2% --pollination cross --plants 105 --regrowings 3")
-    for done in 0..=3 {
-      expect rows_of(report.stdout, "{done}")
-        == [["{done}", traced(millet, :pooled, done), traced(millet, :one_seed, done)]]
-    }
   })
 }
 
@@ -318,37 +235,10 @@ test "long notes, blank columns and headings like those that are there still giv
   })
 }
 
-test "compare refuses a size that it has no memory for" with scenarios {
-  with_tool(() => {
-    outcome = run_command("compare --frequency 5% --pollination cross --plants 1099511627776")
-    expect is_refusal(outcome, ["--plants", "100000"])
-  })
-}
-
 test "the help gives the limit on plants" with scenarios {
   command = each("compare", "counts")
   with_tool(() => {
     expect run_command("{command} --help").stdout.contains("(1 to 100000)")
-  })
-}
-
-test "compare takes just that many, and a plan may have more" with scenarios {
-  expected = """
-    100,000 self-pollinated plants, with a variant at 0.001%
-    Chance that it's lost:
-
-    regrowings    pooled  one seed per plant
-             0  36.7878%            36.7878%
-
-    """
-  with_tool(() => {
-    expect run_command(
-      "compare --frequency 0.001% --pollination self --plants 100000 --regrowings 0"
-    ) == CommandResult { stdout: expected }
-
-    text = "name,frequency,pollination\nTeff,0.001%,self"
-    expect rows_of(run_on_list("plan", text, "--space 200000 --regrowings 0").stdout, "Teff")[0][3]
-      == "200000"
   })
 }
 

@@ -2,7 +2,10 @@
 // each command, and one each for reading a list and for least plants. The tests of the command line
 // itself are in ../main.tests.
 import server/scenarios { CommandResult, run_command, write_file }
+import ../ancestors
 import ../main
+import ../percent
+import ../plot { Frequency, Harvest, Plot }
 
 pub fn with_tool(scene: fn()) { scenarios.run(main.main, autostart: false, scene) }
 
@@ -22,4 +25,17 @@ pub fn is_refusal(outcome: CommandResult, phrases: [Text]) -> Bool {
 // The words on each line that starts with `first`.
 pub fn rows_of(report: Str, first: Str) -> List<List<Text>> {
   report.lines().map(line => line.words().map(word => "{word}")).filter(row => row.first() == first)
+}
+
+// The proofs stop before printing, so tests follow this large plot's numbers all the way out.
+pub const millet = Plot {
+  frequency: Frequency { parts: 1, whole: 50 },
+  pollination: :crossing,
+  harvest: :pooled,
+  plants: 105,
+}
+
+// The chance of loss that tracing ancestors gives, as a report would show it.
+pub fn traced(plot: Plot, harvest: Harvest, regrowings: Size) -> Text {
+  percent.text(ancestors.risk_of(Plot { ..plot, harvest }, regrowings))
 }
