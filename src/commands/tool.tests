@@ -39,3 +39,14 @@ pub const millet = Plot {
 pub fn traced(plot: Plot, harvest: Harvest, regrowings: Size) -> Text {
   percent.text(ancestors.risk_of(Plot { ..plot, harvest }, regrowings))
 }
+
+// A list that both `plan` and `schedule` take.
+pub const dated_list = """
+  name,frequency,pollination,regrow_by
+  Lentil,20%,self,2029
+  Barley,5%,self,2029
+  Bean,10%,self,2027
+  Oat,5%,self,2029
+  Pea,10%,self,2040
+  Teff,20%,self,2019
+  """
