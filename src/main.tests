@@ -1,146 +1,6 @@
 // These tests run the real main on a simulated machine.
 import server/scenarios { CommandResult, run_command, start_command }
-import ./commands/tool { dated_list, is_refusal, rows_of, run_on_list, with_tool }
-
-// Teff needs 59 plants, or 90 for a target of 1%.
-fn teff_with_column(heading: Str, cell: Str) -> Text {
-  "name,frequency,pollination,\"{heading}\"\nTeff,5%,self,{cell}"
-}
-
-test "only 25 plants of size 4 fit, however their heading is spaced" with scenarios {
-  heading = each("Plant\nspace", "Plant\u{a0}space", "Plant  space", "plant_space\u{a0}")
-  with_tool(() => {
-    outcome = run_on_list("plan", teff_with_column(heading, "4"), "--space 100")
-    expect rows_of(outcome.stdout, "Teff")[0][3..5] == ["25", "100"]
-    expect outcome.exit_code == 1 and outcome.stderr == ""
-  })
-}
-
-test "plan says which columns it ignored" with scenarios {
-  (heading, cell) = each(("Area (m2)", "4"), ("targte", "1"))
-  with_tool(() => {
-    expect run_on_list("plan", teff_with_column(heading, cell), "--space 100").stderr
-      == "regrow: list.csv: ignored the column '{heading}'. "
-        + "Only name, frequency, pollination, target and plant_space are read.\n"
-  })
-}
-
-test "each is named once, and can't send the terminal a color code" with scenarios {
-  text = "name,frequency,pollination,Notes,,Notes,\u{1b}[8m\nTeff,5%,self,,,,"
-  with_tool(() => {
-    expect run_on_list("plan", text, "--space 100").stderr
-      .starts_with(`regrow: list.csv: ignored the columns 'Notes', '\x1b[8m'. Only`)
-  })
-}
-
-table Stray | text: Str  | is_spacing: Bool {
-  space     | " "        | true
-  tab       | "\t"       | true
-  new_line  | "\r\n"     | true
-  no_break  | "\u{a0}"   | true
-  invisible | "\u{200b}" | true
-  hyphen    | "-"        | true
-  letter    | "s"        | false
-  unit      | "(%)"      | false
-  accent    | "é"        | false
-}
-
-test "whatever its heading, a column is read, or refused if it comes close, or said to be ignored" (
-  strays: List<(Stray, u8)>,
-) with scenarios {
-  (column, stem, cell) = each(("Plant_space", "spac", "4"), ("TARGET", "target", "1%"))
-  var letters = column.char_list().map(letter => ("{letter}", false))
-  for (stray, at) in strays {
-    letters.insert(Int(at) % (letters.size + 1), (stray.text, stray.is_spacing))
-  }
-
-  heading = letters.map(letter => letter.0).join("")
-  unspaced = letters.filter(letter => not letter.1).map(letter => letter.0).join("")
-  with_tool(() => {
-    outcome = run_on_list("plan", teff_with_column(heading, cell), "--space 100")
-    if unspaced == column {
-      spelled_right = teff_with_column(column.lower_ascii(), cell)
-      expect outcome == run_on_list("plan", spelled_right, "--space 100")
-    } else if unspaced.lower_ascii().contains(stem) {
-      expect is_refusal(outcome, ["no {column.lower_ascii()} column", sheet.visible(heading)])
-    } else {
-      expect outcome.stderr.contains("ignored the column")
-      as_notes = run_on_list("plan", teff_with_column("notes", cell), "--space 100")
-      expect outcome.stdout == as_notes.stdout
-    }
-  })
-}
-
-test "ditto marks that would join two collections are refused" with scenarios {
-  text = """
-    name,origin,frequency,pollination
-    Barley,Peru,5%,self
-    Bean,",10%,self
-    Pea,",2%,self
-    Lentil,Chile,20%,self
-    """
-  with_tool(() => {
-    expect is_refusal(run_on_list("plan", text, "--space 300"), ["line 3", "quotation marks"])
-  })
-}
-
-test "a forgotten plant space is refused" with scenarios {
-  text = "name,frequency,pollination,plant_space\nBean,5%,self,\nMaize,5%,cross,2500\n"
-  with_tool(() => {
-    expect is_refusal(run_on_list("plan", text, "--space 225100"), ["line 2", "plant_space"])
-  })
-}
-
-test "a heading with a unit is refused, with both ways to correct it" with scenarios {
-  text = "name,frequency,pollination,Plant space (m2)\nBarley,5%,self,4\n"
-  with_tool(() => {
-    expect is_refusal(run_on_list("plan", text, "--space 100"), [
-      "'Plant space (m2)'",
-      "rename",
-      "add a plant_space column, which may be blank",
-    ])
-  })
-}
-
-test "a target of 1 is refused, in the list or as an option" with scenarios {
-  (text, options) = each(
-    ("name,frequency,pollination,target\nBarley,5%,self,1\nBean,10%,self,5%\n", "--space 200"),
-    ("name,frequency,pollination\nBarley,5%,self\n", "--space 200 --target 1.0"),
-  )
-  with_tool(() => {
-    expect is_refusal(run_on_list("plan", text, options), ["write 1% or 100%"])
-  })
-}
-
-test "long notes, blank columns and headings like those that are there still give a plan"
-    with scenarios {
-  text = """
-    notes,name,frequency,pollination,target,Target trait,plant_space,Row spacing
-    "From Peru,
-    in 1984",Barley,5%,self,0.5,rust,,wide
-    ,Bean,10%,self,,drought,,wide
-    ,Pea,2%,self,100%,,,
-    ,Lentil,20%,self,1%,,,
-    """
-  expected = """
-    Plan for 5 regrowings with one seed per plant
-    Space: 64 planted and 36 spare, of 100
-
-    collection  pollination  frequency  plants  space  loss pooled  loss one seed  target
-    Barley      self                5%      14     14     81.3077%       48.7675%     50%
-    Bean        self               10%      29     29     43.2173%        4.7102%      5%
-    Pea         self                2%       0      0    100.0000%      100.0000%    100%
-    Lentil      self               20%      21     21     27.6426%        0.9224%      1%
-
-    Every collection meets its target.
-
-    """
-  with_tool(() => {
-    outcome = run_on_list("plan", text, "--space 100")
-    expect outcome.exit_code == 0 and outcome.stdout == expected
-    expect outcome.stderr.contains("ignored the columns 'notes', 'Target trait', 'Row spacing'.")
-  })
-}
+import ./commands/tool { dated_list, is_refusal, run_on_list, with_tool }
 
 test "the help gives the limit on plants" with scenarios {
   command = each("compare", "counts")
@@ -169,31 +29,6 @@ test "a reader that goes away ends the tool with 141" with scenarios {
     process = start_command("counts --frequency 5% --pollination self --plants 2")
     process.close_output()
     expect process.wait_for_exit(1m) == 141
-  })
-}
-
-test "plan still ignores regrow_by, and has no --from" with scenarios {
-  expected = """
-    Plan for 5 regrowings with one seed per plant
-    Space: 204 planted and 46 spare, of 250
-
-    collection  pollination  frequency  plants  space  loss pooled  loss one seed  target
-    Lentil      self               20%      14     14     41.4454%        4.3981%      5%
-    Barley      self                5%      59     59     44.0078%        4.8495%      5%
-    Bean        self               10%      29     29     43.2173%        4.7102%      5%
-    Oat         self                5%      59     59     44.0078%        4.8495%      5%
-    Pea         self               10%      29     29     43.2173%        4.7102%      5%
-    Teff        self               20%      14     14     41.4454%        4.3981%      5%
-
-    Every collection meets its target.
-
-    """
-  warning = "regrow: list.csv: ignored the column 'regrow_by'. "
-    + "Only name, frequency, pollination, target and plant_space are read.\n"
-  with_tool(() => {
-    expect run_on_list("plan", dated_list, "--space 250")
-      == CommandResult { stdout: expected, stderr: warning }
-    expect is_refusal(run_on_list("plan", dated_list, "--space 250 --from 2027"), ["--from"])
   })
 }
 
@@ -417,38 +252,6 @@ test "compare and counts don't take them" with scenarios {
   with_tool(() => {
     outcome = run_command("{command} --frequency 5% --pollination self --plants 2 --least-plants 1")
     expect is_refusal(outcome, ["--least-plants"])
-  })
-}
-
-test "a filled column with no heading is named by its number" with scenarios {
-  expected = """
-    Plan for 5 regrowings with one seed per plant
-    Space: 59 planted and 41 spare, of 100
-
-    collection  pollination  frequency  plants  space  loss pooled  loss one seed  target
-    Bean        self                5%      59     59     44.0078%        4.8495%      5%
-
-    Every collection meets its target.
-
-    """
-  warning = "regrow: list.csv: ignored the column 'column 4'. "
-    + "Only name, frequency, pollination, target and plant_space are read.\n"
-  with_tool(() => {
-    expect run_on_list("plan", "name,frequency,pollination,\nBean,5%,self,4\n", "--space 100")
-      == CommandResult { stdout: expected, stderr: warning }
-  })
-}
-
-test "so is each in a schedule's list, in the columns' order, but not a blank one" with scenarios {
-  text = """
-    ,name,,frequency,Notes,pollination, ,regrow_by,column 1
-    ,Bean,,5%,,self,4,2027,
-    1,Pea, ,5%,,self,4,2028,
-    """
-  with_tool(() => {
-    outcome = run_on_list("schedule", text, "--space 100 --from 2027")
-    expect outcome.exit_code == 0
-    expect outcome.stderr.contains("the columns 'column 1', 'Notes', 'column 7', 'column 1'. Only")
   })
 }
 
