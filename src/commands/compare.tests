@@ -20,6 +20,26 @@ test "compare shows both harvests after each regrowing" with scenarios {
   })
 }
 
+test "compare shows five regrowings unless it's told how many" with scenarios {
+  expected = """
+    8 cross-pollinated plants, with a variant at 10%
+    Chance that it's lost:
+
+    regrowings    pooled  one seed per plant
+             0  18.5303%            18.5303%
+             1  34.0700%            30.8510%
+             2  44.6150%            39.9464%
+             3  52.1165%            46.8529%
+             4  57.7057%            52.2530%
+             5  62.0261%            56.5840%
+
+    """
+  options = "--frequency 10% --pollination cross --plants 8"
+  with_tool(() => {
+    expect run_command("compare {options}") == CommandResult { stdout: expected }
+  })
+}
+
 test "compare prints what tracing ancestors gives" with scenarios {
   with_tool(() => {
     report = run_command("compare --frequency 2% --pollination cross --plants 105 --regrowings 3")

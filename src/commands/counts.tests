@@ -43,3 +43,46 @@ test "counts gives a pure line two copies or none" with scenarios {
     expect run_command("counts {arguments}") == CommandResult { stdout: expected }
   })
 }
+
+test "counts follows several crossing plants through several regrowings" with scenarios {
+  expected = """
+    2 cross-pollinated plants, with a variant at 1/3
+    Copies of it after 2 regrowings with one seed per plant:
+
+    copies     chance  exactly
+         0   40.3261%  4181/10368
+         1   18.4993%  959/5184
+         2   18.5186%  5/27
+         3   12.8280%  665/5184
+         4    9.8284%  1019/10368
+     total  100.0000%  1
+
+    Expected frequency: 1/3
+
+    """
+  options = "--frequency 1/3 --pollination cross --plants 2 --regrowings 2"
+  with_tool(() => {
+    expect run_command("counts {options}") == CommandResult { stdout: expected }
+  })
+}
+
+test "counts follows pooled pure lines through several regrowings" with scenarios {
+  expected = """
+    3 self-pollinated plants, with a variant at 20%
+    Copies of it after 2 regrowings with a pooled harvest:
+
+    copies     chance  exactly
+         0   69.0963%  2332/3375
+         2   11.3778%  128/1125
+         4    9.9556%  112/1125
+         6    9.5704%  323/3375
+     total  100.0000%  1
+
+    Expected frequency: 1/5
+
+    """
+  options = "--frequency 0.2 --pollination self --plants 3 --regrowings 2 --harvest pooled"
+  with_tool(() => {
+    expect run_command("counts {options}") == CommandResult { stdout: expected }
+  })
+}

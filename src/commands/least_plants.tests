@@ -148,6 +148,20 @@ test "1000 least plants may fill the field, but a plan that would exceed it is r
   })
 }
 
+test "a plan's refusal counts its room in plants, whatever their spaces" with scenarios {
+  text = """
+    name,frequency,pollination,plant_space
+    Squash,50%,self,2
+    Bean,10%,self,0.5
+    Oat,5%,self,0.25
+    """
+  with_tool(() => {
+    expect is_refusal(run_on_list("plan", text, "--space 54 --least-plants 20"), [
+      "list.csv: the field has room for 19 plants of each collection, which is below --least-plants",
+    ])
+  })
+}
+
 // In a schedule
 
 test "schedule books space for the least plants" with scenarios {
@@ -358,6 +372,8 @@ test "a refusal's room is the largest number that works, even if a smaller one d
       "room for 6 plants",
     ])
     expect run_on_list("schedule", text, "{options} 6").exit_code == 1
-    expect is_refusal(run_on_list("schedule", text, "{options} 5"), ["Squash", "room for 4 plants"])
+    expect is_refusal(run_on_list("schedule", text, "{options} 5"), [
+      "Squash can't be sown by 2028, as the field has room for 4 plants of each collection",
+    ])
   })
 }

@@ -98,6 +98,39 @@ test "long notes, blank columns and headings like those that are there give a pl
   })
 }
 
+test "a spreadsheet's export is read, with its blank rows, odd headings and other columns"
+    with scenarios {
+  text = "\u{feff},,,,,,,,\r\n"
+    + "Notes,Name,,Pollination,Frequency,Plant Space,TARGET,Regrow-by,Notes\r\n"
+    + "tall,\"Bean, climbing\",,Self, 10% ,0.5,,2028,\r\n"
+    + ",,,,,,,,\r\n"
+    + ",Barley,x,self,1/30,0.25,10%,2028,early\r\n"
+    + ",Teff,,SELF,0.2,0.25,0.01,2020,\r\n"
+  expected = """
+    Schedule for 5 regrowings with one seed per plant
+
+    2027: 19.75 planted and 5.25 spare, of 25
+
+    collection      pollination  frequency  plants  space  loss pooled  loss one seed  target  regrow by
+    Bean, climbing  self               10%      29   14.5     43.2173%        4.7102%      5%       2028
+    Teff            self               20%      21   5.25     27.6426%        0.9224%      1%       2020
+
+    2028: 17 planted and 8 spare, of 25
+
+    collection  pollination  frequency  plants  space  loss pooled  loss one seed  target  regrow by
+    Barley      self              1/30      68     17     53.5179%        9.9729%     10%       2028
+
+    Every collection meets its target.
+
+    """
+  warning = "regrow: list.csv: ignored the columns 'Notes', 'column 3'. "
+    + "Only name, frequency, pollination, target, plant_space and regrow_by are read.\n"
+  with_tool(() => {
+    expect run_on_list("schedule", text, "--space 25 --from 2027")
+      == CommandResult { stdout: expected, stderr: warning }
+  })
+}
+
 // Ignored columns
 
 test "plan says which columns it ignored" with scenarios {
@@ -203,5 +236,24 @@ test "a target of 1 is refused, in the list or as an option" with scenarios {
   )
   with_tool(() => {
     expect is_refusal(run_on_list("plan", text, options), ["write 1% or 100%"])
+  })
+}
+
+test "a repeated name is refused by its line, whatever its spacing, but case counts"
+    with scenarios {
+  text = "name,frequency,pollination\nWild oat,5%,self\nwild oat,5%,self\n\nWild  oat,10%,self\n"
+  with_tool(() => {
+    expect is_refusal(run_on_list("plan", text, "--space 100"), [
+      `line 5: there's already a collection called "Wild oat"`,
+    ])
+  })
+}
+
+test "a wrong frequency is reported before a wrong year on an earlier line" with scenarios {
+  text = "name,frequency,pollination,regrow_by\nBarley,5%,self,27\nBean,5,self,2029\n"
+  with_tool(() => {
+    expect is_refusal(run_on_list("schedule", text, "--space 100 --from 2027"), [
+      "frequency: must be above 0 and below 1, and written as in 0.05, 5% or 1/20, on line 3",
+    ])
   })
 }
