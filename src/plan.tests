@@ -1,22 +1,13 @@
 import ./ancestors
 import ./collection { Amount, Target }
 import ./plot { Frequency, Harvest, Plot, Pollination }
+import ./samples { Sample, collections_of, common, hopeless }
 
-// Generated collections have few possible values, so that ties are common.
-type Step = Int where 0 <= it <= 3
-type Room = Int where 0 <= it <= 24
+const rare = Sample { ..common, frequency: :one_in_5 }
+const very_rare = Sample { ..common, frequency: :one_in_ten_million }
 
-data Sample { rarity: Step, pollination: Pollination, strictness: Step, spread: Step }
-
-fn collections_of(samples: [Sample]) -> List<Collection> {
-  List.filled_by(samples.size, at => Collection {
-    name: "{at}",
-    frequency: Frequency { parts: 1, whole: [2, 5, 20, 10_000_000][samples[at].rarity] },
-    pollination: samples[at].pollination,
-    target: Target { chance: [1_000_000, 640_000, 250_000, 1][samples[at].strictness] },
-    plant_space: Amount.units([10_000, 10_000, 7_500, 50_000][samples[at].spread]),
-  })
-}
+// A generated field has this many steps of space, and each test chooses the size of a step.
+type Steps = Int where 0 <= it <= 24
 
 fn shortfall(collection: Collection, chance: Millionths) -> Millionths {
   if chance > collection.target.chance { chance } else { 0 }
@@ -42,12 +33,12 @@ fn best_possible(
 
 test "no other sharing leaves the worst-off collection safer" (
   samples: [Sample; 3],
-  room: Room,
+  steps: Steps,
   harvest: Harvest,
 ) {
   collections = collections_of(samples)
   scheme = Scheme { harvest, regrowings: 1 }
-  field = Amount.units(room * 5_000)
+  field = Amount.units(steps * 5_000)
   plan = share(collections, field, scheme)
   worst = plan.allotments.map(each => shortfall(each.collection, each.risk)).max()
   expect worst == best_possible(collections, field.units, scheme)
@@ -62,16 +53,16 @@ fn most_rescued(collections: [Collection], room: Int) -> Int {
   max(without, 1 + most_rescued(collections[1..], room - first.plant_space.units))
 }
 
-test "no other sharing gives a plant to more collections" (samples: [Sample; 6], room: Room) {
+test "no other sharing gives a plant to more collections" (samples: [Sample; 6], steps: Steps) {
   collections = collections_of(samples)
-  field = Amount.units(room * 2_500)
+  field = Amount.units(steps * 2_500)
   plan = share(collections, field, Scheme { harvest: :one_seed, regrowings: 1 })
   expect plan.allotments.count(each => each.plants > 0) == most_rescued(collections, field.units)
 }
 
-test "no collection gets more than its target needs" (samples: [Sample; 4], room: Room) {
+test "no collection gets more than its target needs" (samples: [Sample; 4], steps: Steps) {
   scheme = Scheme { harvest: :pooled, regrowings: 1 }
-  for each in share(collections_of(samples), Amount.units(room * 10_000), scheme).allotments {
+  for each in share(collections_of(samples), Amount.units(steps * 10_000), scheme).allotments {
     if each.plants > 0 {
       expect scheme.risk(each.collection, each.plants - 1) > each.collection.target.chance
     }
@@ -106,18 +97,18 @@ fn plant_by_plant(
 
 test "leaping gives the same plan as single plants do" (
   samples: [Sample; 4],
-  room: Room,
+  steps: Steps,
   harvest: Harvest,
 ) {
   collections = collections_of(samples)
   scheme = Scheme { harvest, regrowings: 1 }
-  field = Amount.units(room * 12_500)
+  field = Amount.units(steps * 12_500)
   expect share(collections, field, scheme).allotments.map(each => Int(each.plants))
     == plant_by_plant(collections, field, scheme)
 }
 
 test "a huge field of tiny plants is shared in leaps, even after a large plant runs out of room" {
-  [tiny, large] = collections_of([hopeless, rare]) else panic("there are two")
+  [tiny, large] = collections_of([very_rare, rare]) else panic("there are two")
   collections = [
     Collection { ..tiny, plant_space: 0.0001, target: Target { chance: 1 } },
     Collection { ..large, plant_space: 1000, target: Target { chance: 1 } },
@@ -127,10 +118,8 @@ test "a huge field of tiny plants is shared in leaps, even after a large plant r
 }
 
 test "a huge field is shared in leaps, even while every risk rounds to the same level" {
-  collections = collections_of([hopeless, hopeless]).map(each => {
-    Collection { ..each, frequency: Frequency { parts: 1, whole: Int.max_value() } }
-  })
-
+  collections =
+    collections_of([common, common]).map(each => Collection { ..each, frequency: hopeless })
   (field, expected): (Space, List<Int>) = each(
     (2_000_000_001, [1_000_000_001, 1_000_000_000]),
     (900_000_000_000_000, [max_plants, max_plants]),
@@ -169,10 +158,6 @@ fn plants_given(samples: [Sample], field: Space, least: LeastPlants = 0) -> List
   plan.allotments.map(each => Int(each.plants))
 }
 
-const common = Sample { rarity: 0, pollination: :selfing, strictness: 2, spread: 0 }
-const rare = Sample { ..common, rarity: 1 }
-const hopeless = Sample { ..common, rarity: 3 }
-
 // Two plants at 1/2 meet 25% exactly, and it takes seven at 1/5.
 expect plants_given([common, rare], 100) == [2, 7]
 expect plants_given([common, rare], 6) == [2, 4]
@@ -181,19 +166,19 @@ expect plants_given([rare, rare], 0) == [0, 0]
 expect plants_given([], 5) == []
 
 // Everyone gets one plant before a variant whose risk still rounds to 100% gets a second.
-expect plants_given([hopeless, common], 2) == [1, 1]
+expect plants_given([very_rare, common], 2) == [1, 1]
 
 // The smallest plant is the first to be sown, but a later tie goes to the first listed.
-expect plants_given([common, Sample { ..common, spread: 2 }], 1) == [0, 1]
-expect plants_given([common, Sample { ..common, spread: 2 }], 2.75) == [2, 1]
+expect plants_given([common, Sample { ..common, plant_space: :three_quarters }], 1) == [0, 1]
+expect plants_given([common, Sample { ..common, plant_space: :three_quarters }], 2.75) == [2, 1]
 
 // Space that's too small for a large plant goes to a smaller one.
-expect plants_given([Sample { ..rare, spread: 3 }, common], 9) == [1, 2]
+expect plants_given([Sample { ..rare, plant_space: :five }, common], 9) == [1, 2]
 
 // All get the least plants, even with a target that's met sooner or by none, and however large.
 expect plants_given([common, rare], 100, least: 4) == [4, 7]
-expect plants_given([Sample { ..rare, strictness: 0 }], 100, least: 4) == [4]
-expect plants_given([Sample { ..common, spread: 3 }, rare], 25, least: 4) == [4, 5]
+expect plants_given([Sample { ..rare, target: :percent_100 }], 100, least: 4) == [4]
+expect plants_given([Sample { ..common, plant_space: :five }, rare], 25, least: 4) == [4, 5]
 expect plants_given([], 0, least: 1000) == []
 
 // They may fill the field exactly, but no more.
@@ -219,12 +204,12 @@ fn space_for(least: Size, collections: [Collection]) -> Space {
 test "after the least plants, the rest go out one by one, and only where they're needed" (
   samples: [Sample; 4],
   least: Few,
-  room: Room,
+  steps: Steps,
   harvest: Harvest,
 ) {
   collections = collections_of(samples)
   scheme = Scheme { harvest, regrowings: 1 }
-  field = space_for(least, collections) + Amount.units(room * 12_500)
+  field = space_for(least, collections) + Amount.units(steps * 12_500)
   plan = share(collections, field, scheme, least)
   expect plan.allotments.map(each => Int(each.plants))
     == plant_by_plant(collections, field, scheme, least)
@@ -237,12 +222,12 @@ test "after the least plants, the rest go out one by one, and only where they're
 test "no other sharing that gives all the least plants leaves the worst-off safer" (
   samples: [Sample; 3],
   least: Few,
-  room: Room,
+  steps: Steps,
   harvest: Harvest,
 ) {
   collections = collections_of(samples)
   scheme = Scheme { harvest, regrowings: 1 }
-  field = space_for(least, collections) + Amount.units(room * 2_500)
+  field = space_for(least, collections) + Amount.units(steps * 2_500)
   plan = share(collections, field, scheme, least)
   worst = plan.allotments.map(each => shortfall(each.collection, each.risk)).max()
   expect worst == best_possible(collections, field.units, scheme, least)

@@ -1,25 +1,11 @@
-import ./collection { Amount, Collection, Target }
-import ./plot { Frequency, Harvest, Pollination }
+import ./collection { Amount, Collection }
+import ./plot { Harvest }
+import ./samples { Sample, SampleSpace, common, hopeless, stocks_of }
 
-// Generated collections have few possible values, so that ties and full years are common.
-type Step = Int where 0 <= it <= 2
-type Deadline = Int where 2026 <= it <= 2030
-type Room = Int where 0 <= it <= 16
+// It needs few plants, so that its need can be counted, and often fits in a small field.
+type EasySample = Sample where it.frequency.whole <= 5 and it.target.chance >= 300_000
 
-data Sample { rarity: Step, pollination: Pollination, strictness: Step, spread: Step, by: Deadline }
-
-fn stocks_of(samples: [Sample]) -> List<Stock> {
-  List.filled_by(samples.size, at => Stock {
-    collection: Collection {
-      name: "{at}",
-      frequency: Frequency { parts: 1, whole: [2, 3, 5][samples[at].rarity] },
-      pollination: samples[at].pollination,
-      target: Target { chance: [300_000, 640_000, 1_000_000][samples[at].strictness] },
-      plant_space: Amount.units([10_000, 7_500, 50_000][samples[at].spread]),
-    },
-    regrow_by: Year(samples[at].by),
-  })
-}
+type SmallField = Int where 0 <= it <= 16
 
 // Counts up from the least plants.
 fn counted_need(collection: Collection, scheme: Scheme, least: LeastPlants) -> Int {
@@ -29,14 +15,14 @@ fn counted_need(collection: Collection, scheme: Scheme, least: LeastPlants) -> I
 }
 
 test "each year has the plan for those that are booked in it, and every miss is listed" (
-  samples: [Sample; 6],
-  room: Room,
+  samples: [EasySample; 6],
+  space: SmallField,
   harvest: Harvest,
 ) {
   least = each(0, 1, 3)
   stocks = stocks_of(samples)
   scheme = Scheme { harvest, regrowings: 1 }
-  field = Amount(room + 4 * least)
+  field = Amount(space + 4 * least)
   counted = stocks.map(each => Request {
     regrow_by: each.regrow_by,
     need: if least == 0 and each.collection.plant_space > field {
@@ -50,7 +36,7 @@ test "each year has the plan for those that are booked in it, and every miss is 
   booked = booking.book(counted, field, 2027) catch unbooked {
     expect spread(stocks, field, scheme, 2027, least) fails refusal
       and refusal.name == "{unbooked.position}"
-      and Int(refusal.last_year) == max(samples[unbooked.position].by, 2027)
+      and Int(refusal.last_year) == max(samples[unbooked.position].regrow_by, 2027)
     return
   }
 
@@ -79,19 +65,19 @@ test "each year has the plan for those that are booked in it, and every miss is 
 }
 
 const usual = Scheme { harvest: :one_seed, regrowings: 5 }
-const common = Sample { rarity: 0, pollination: :selfing, strictness: 0, spread: 0, by: 2028 }
+
+// This needs two plants, or six at 1/5.
+const easy = Sample { ..common, target: :percent_30 }
 
 test "misses that tie are in the list's order, whatever their years" {
-  stocks = stocks_of([2029, 2027, 2028].map(by => Sample { ..common, by }))
+  stocks = stocks_of([2029, 2027, 2028].map(regrow_by => Sample { ..easy, regrow_by }))
   expect spread(stocks, 1, usual, 2027).misses().map(each => (each.position, Int(each.year)))
     == [(0, 2029), (1, 2027), (2, 2028)]
 }
 
-// No number of plants that a plan can give would save this variant.
-fn hopeless(plant_space: PlantSpace) -> Stock {
-  stock = stocks_of([common])[0]
-  frequency = Frequency { parts: 1, whole: Int.max_value() }
-  Stock { ..stock, collection: Collection { ..stock.collection, frequency, plant_space } }
+fn hopeless_stock(plant_space: PlantSpace) -> Stock {
+  stock = stocks_of([easy])[0]
+  Stock { ..stock, collection: Collection { ..stock.collection, frequency: hopeless, plant_space } }
 }
 
 fn positions_by_year(
@@ -103,37 +89,37 @@ fn positions_by_year(
 }
 
 test "a collection that needs more plants than a plan can give counts as just that many" {
-  stocks = [hopeless(1)] + stocks_of([common])
+  stocks = [hopeless_stock(1)] + stocks_of([easy])
   expect positions_by_year(stocks, Amount(max_plants + 2)) == [(2028, [0, 1])]
   expect positions_by_year(stocks, Amount(max_plants + 1)) == [(2027, [1]), (2028, [0])]
 }
 
 test "needs that are far too large for 64 bits are still told apart" {
-  stocks = [1, 2, 0].map(less => hopeless(Amount.units(Int.max_value() - less)))
+  stocks = [1, 2, 0].map(less => hopeless_stock(Amount.units(Int.max_value() - less)))
   expect positions_by_year(stocks, Amount.units(Int.max_value())) == [(2027, [0, 1]), (2028, [2])]
 }
 
 test "a need is the space for the least plants if that's more, even with a target of 100%" {
-  stocks = stocks_of([Sample { ..common, strictness: 2, spread: 2 }, common])
+  stocks = stocks_of([Sample { ..easy, target: :percent_100, plant_space: :five }, easy])
   expect positions_by_year(stocks, 60, least: 10) == [(2028, [0, 1])]
   expect positions_by_year(stocks, 59, least: 10) == [(2027, [1]), (2028, [0])]
 }
 
 test "needs that the least plants make equal are booked as listed" {
-  stocks = stocks_of([common, Sample { ..common, rarity: 2 }])
+  stocks = stocks_of([easy, Sample { ..easy, frequency: :one_in_5 }])
   expect positions_by_year(stocks, 7) == [(2027, [0]), (2028, [1])]
   expect positions_by_year(stocks, 7, least: 6) == [(2027, [1]), (2028, [0])]
 }
 
 test "a plant that's larger than the field needs nothing, but one that just fills it does" {
-  stocks = stocks_of([Sample { ..common, spread: 2 }, common])
+  stocks = stocks_of([Sample { ..easy, plant_space: :five }, easy])
   expect positions_by_year(stocks, 4.9999) == [(2028, [0, 1])]
   expect positions_by_year(stocks, 5) == [(2027, [1]), (2028, [0])]
 }
 
-test "with least plants it's refused, in the turn that its whole need gives it" {
-  large = Sample { ..common, spread: 2 }
-  stocks = stocks_of([large, Sample { ..large, rarity: 2 }])
+test "with least plants, a plant that's larger than the field is refused, in its whole need's turn" {
+  large = Sample { ..easy, plant_space: :five }
+  stocks = stocks_of([large, Sample { ..large, frequency: :one_in_5 }])
   expect positions_by_year(stocks, 4, least: 1) fails Refusal {
     name: "1",
     last_year: 2028,
@@ -142,7 +128,7 @@ test "with least plants it's refused, in the turn that its whole need gives it" 
 }
 
 test "a refusal names the first collection that has no year, and the last of its years" {
-  stocks = stocks_of(List.filled(5, Sample { ..common, by: 2029 }))
+  stocks = stocks_of(List.filled(5, Sample { ..easy, regrow_by: 2029 }))
   expect positions_by_year(stocks, 19, least: 10) fails Refusal {
     name: "3",
     last_year: 2029,
@@ -158,13 +144,13 @@ fn refusal_of(stocks: [Stock], field: Space, least: LeastPlants) -> Refusal? {
 }
 
 test "a refusal has room for the largest number below that gives a schedule" (
-  samples: [Sample; 7],
-  room: Room,
+  samples: [EasySample; 7],
+  space: SmallField,
 ) {
   stocks = stocks_of(samples)
   var largest = 0
   for least in 0..=8 {
-    if refusal_of(stocks, Amount(room), least) is some(refusal) {
+    if refusal_of(stocks, Amount(space), least) is some(refusal) {
       expect least > 0 and refusal.crowded.room == largest
     } else {
       largest = least
@@ -184,13 +170,13 @@ fn could_fit(stocks: [Stock], least: LeastPlants, left: [Int]) -> Bool {
   false
 }
 
-test "with equal plant spaces, it's refused just when no choice of years would do" (
-  samples: [Sample; 7],
-  size: Step,
-  room: Room,
+test "with equal plant spaces, a schedule is refused just when no choice of years would do" (
+  samples: [EasySample; 7],
+  plant_space: SampleSpace,
+  space: SmallField,
 ) {
-  stocks = stocks_of(samples.map(each => Sample { ..each, spread: size }))
-  field = Amount(room)
+  stocks = stocks_of(samples.map(each => Sample { ..each, plant_space }))
+  field = Amount(space)
   for least in 0..=4 {
     expect (refusal_of(stocks, field, least) is none) == could_fit(stocks, least, [field.units; 4])
   }
@@ -198,7 +184,7 @@ test "with equal plant spaces, it's refused just when no choice of years would d
 
 // One whose plant is larger than the field would miss in any year, so it isn't counted.
 test "none misses its target in a shared field while one of its years stands empty" (
-  samples: [Sample; 7],
+  samples: [EasySample; 7],
 ) {
   stocks = stocks_of(samples)
   field = Amount(each(2, 4, 5, 8))
