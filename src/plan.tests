@@ -9,18 +9,20 @@ const very_rare = Sample { ..common, frequency: :one_in_ten_million }
 // A generated field has this many steps of space, and each test chooses the size of a step.
 type Steps = Int where 0 <= it <= 24
 
+type Few = Int where 1 <= it <= 6
+
+// Just the space for `least` plants of each.
+fn space_for(least: Size, collections: [Collection]) -> Space {
+  Amount.units(collections.sum(each => least * each.plant_space.units))
+}
+
 fn shortfall(collection: Collection, chance: Millionths) -> Millionths {
   if chance > collection.target.chance { chance } else { 0 }
 }
 
 // Tries every sharing that gives each at least `least` plants, and returns the lowest that the
 // highest risk among the misses can be.
-fn best_possible(
-  collections: [Collection],
-  room: Int,
-  scheme: Scheme,
-  least: Size = 0,
-) -> Millionths {
+fn best_possible(collections: [Collection], room: Int, scheme: Scheme, least: Size) -> Millionths {
   first = collections.first() else return 0
   var best: Millionths = percent.million
   for plants in least..=room / first.plant_space.units {
@@ -31,17 +33,19 @@ fn best_possible(
   best
 }
 
-test "no other sharing leaves the worst-off collection safer" (
+test "no other sharing that gives all the least plants leaves the worst-off safer" (
   samples: [Sample; 3],
+  few: Few,
   steps: Steps,
   harvest: Harvest,
 ) {
+  (least, step): (LeastPlants, Space) = each((0, 0.5), (few, 0.25))
   collections = collections_of(samples)
   scheme = Scheme { harvest, regrowings: 1 }
-  field = Amount.units(steps * 5_000)
-  plan = share(collections, field, scheme)
+  field = space_for(least, collections) + step * steps
+  plan = share(collections, field, scheme, least)
   worst = plan.allotments.map(each => shortfall(each.collection, each.risk)).max()
-  expect worst == best_possible(collections, field.units, scheme)
+  expect worst == best_possible(collections, field.units, scheme, least)
 }
 
 // Tries every choice of collections, and returns the most that need a plant and could each have
@@ -55,17 +59,23 @@ fn most_rescued(collections: [Collection], room: Int) -> Int {
 
 test "no other sharing gives a plant to more collections" (samples: [Sample; 6], steps: Steps) {
   collections = collections_of(samples)
-  field = Amount.units(steps * 2_500)
+  field = Amount(0.25) * steps
   plan = share(collections, field, Scheme { harvest: :one_seed, regrowings: 1 })
   expect plan.allotments.count(each => each.plants > 0) == most_rescued(collections, field.units)
 }
 
-test "no collection gets more than its target needs" (samples: [Sample; 4], steps: Steps) {
-  scheme = Scheme { harvest: :pooled, regrowings: 1 }
-  for each in share(collections_of(samples), Amount.units(steps * 10_000), scheme).allotments {
-    if each.plants > 0 {
-      expect scheme.risk(each.collection, each.plants - 1) > each.collection.target.chance
-    }
+test "no collection gets more than the least plants unless its target needs them" (
+  samples: [Sample; 4],
+  few: Few,
+  steps: Steps,
+) {
+  (least, step): (LeastPlants, Space) = each((0, 1), (few, 1.25))
+  collections = collections_of(samples)
+  scheme = Scheme { harvest: each(Harvest.all), regrowings: 1 }
+  field = space_for(least, collections) + step * steps
+  for each in share(collections, field, scheme, least).allotments {
+    expect each.plants == least
+      or scheme.risk(each.collection, each.plants - 1) > each.collection.target.chance
   }
 }
 
@@ -74,7 +84,7 @@ fn plant_by_plant(
   collections: [Collection],
   field: Space,
   scheme: Scheme,
-  least: Size = 0,
+  least: Size,
 ) -> List<Int> {
   var plants = List.filled(collections.size, Int(least)), spare: Amount = field
   for collection in collections { spare -= collection.plant_space * least }
@@ -97,14 +107,16 @@ fn plant_by_plant(
 
 test "leaping gives the same plan as single plants do" (
   samples: [Sample; 4],
+  few: Few,
   steps: Steps,
   harvest: Harvest,
 ) {
+  least: LeastPlants = each(0, few)
   collections = collections_of(samples)
   scheme = Scheme { harvest, regrowings: 1 }
-  field = Amount.units(steps * 12_500)
-  expect share(collections, field, scheme).allotments.map(each => Int(each.plants))
-    == plant_by_plant(collections, field, scheme)
+  field = space_for(least, collections) + Amount(1.25) * steps
+  expect share(collections, field, scheme, least).allotments.map(each => Int(each.plants))
+    == plant_by_plant(collections, field, scheme, least)
 }
 
 test "a huge field of tiny plants is shared in leaps, even after a large plant runs out of room" {
@@ -192,45 +204,6 @@ test "least plants whose space is far too large for 64 bits are refused" {
   scheme = Scheme { harvest: :one_seed, regrowings: 1 }
   expect share(huge, most, scheme, 1000) fails Crowded { room: 0 }
   expect share(huge[..1], most, scheme, 2) fails Crowded { room: 1 }
-}
-
-type Few = Int where 1 <= it <= 6
-
-// Just the space for `least` plants of each.
-fn space_for(least: Size, collections: [Collection]) -> Space {
-  Amount.units(collections.sum(each => least * each.plant_space.units))
-}
-
-test "after the least plants, the rest go out one by one, and only where they're needed" (
-  samples: [Sample; 4],
-  least: Few,
-  steps: Steps,
-  harvest: Harvest,
-) {
-  collections = collections_of(samples)
-  scheme = Scheme { harvest, regrowings: 1 }
-  field = space_for(least, collections) + Amount.units(steps * 12_500)
-  plan = share(collections, field, scheme, least)
-  expect plan.allotments.map(each => Int(each.plants))
-    == plant_by_plant(collections, field, scheme, least)
-  for each in plan.allotments {
-    expect each.plants == least
-      or scheme.risk(each.collection, each.plants - 1) > each.collection.target.chance
-  }
-}
-
-test "no other sharing that gives all the least plants leaves the worst-off safer" (
-  samples: [Sample; 3],
-  least: Few,
-  steps: Steps,
-  harvest: Harvest,
-) {
-  collections = collections_of(samples)
-  scheme = Scheme { harvest, regrowings: 1 }
-  field = space_for(least, collections) + Amount.units(steps * 2_500)
-  plan = share(collections, field, scheme, least)
-  worst = plan.allotments.map(each => shortfall(each.collection, each.risk)).max()
-  expect worst == best_possible(collections, field.units, scheme, least)
 }
 
 test "a field that's just too small for the least plants has room for one fewer" (
