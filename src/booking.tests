@@ -1,81 +1,124 @@
 import ./collection { Amount }
 
-// Each row is a year to regrow by, a need and the space for the least plants, in whole units.
-fn years_with_least(rows: [(Int, Int, Int)], field: Space, from: Year = 2027) -> List<Int> {
-  requests = rows.map(((year, need, least)) => {
-    Request { regrow_by: Year(year), need: need * 10_000, least: least * 10_000 }
+// A request in whole units of space.
+data Row { regrow_by: Int, need: Int, least_space: Int }
+
+fn due(regrow_by: Int, need: Int, least_space: Int = 0) -> Row {
+  Row { regrow_by, need, least_space }
+}
+
+fn years_for(rows: [Row], field: Space, from: Year = 2027) -> List<Int> {
+  requests = rows.map(row => Request {
+    regrow_by: Year(row.regrow_by),
+    need: row.need * 10_000,
+    least: row.least_space * 10_000,
   })
 
   book(requests, field, from).map(year => Int(year))
 }
 
-fn years_for(pairs: [(Int, Int)], field: Space, from: Year = 2027) -> List<Int> {
-  years_with_least(pairs.map(((year, need)) => (year, need, 0)), field, from)
-}
-
 expect years_for([], 10) == []
 
 // A year may be filled exactly.
-expect years_for([(2029, 6), (2029, 4), (2029, 1)], 10) == [2029, 2029, 2028]
-expect years_for([(2029, 6), (2029, 4)], 9.9999) == [2029, 2028]
+expect years_for([due(2029, need: 6), due(2029, need: 4), due(2029, need: 1)], 10)
+  == [2029, 2029, 2028]
+
+expect years_for([due(2029, need: 6), due(2029, need: 4)], 9.9999) == [2029, 2028]
 
 // The earliest to expire chooses first, then the largest, and then the first listed.
-expect years_for([(2029, 9), (2029, 9), (2028, 2)], 10) == [2029, 2027, 2028]
-expect years_for([(2029, 5), (2029, 6)], 10) == [2028, 2029]
+expect years_for([due(2029, need: 9), due(2029, need: 9), due(2028, need: 2)], 10)
+  == [2029, 2027, 2028]
+
+expect years_for([due(2029, need: 5), due(2029, need: 6)], 10) == [2028, 2029]
 
 // One that's overdue has only the first year.
-expect years_for([(1000, 9), (2026, 9), (2027, 9)], 10) == [2027, 2027, 2027]
+expect years_for([due(1000, need: 9), due(2026, need: 9), due(2027, need: 9)], 10)
+  == [2027, 2027, 2027]
 
 // With no room, it's the year with the least booked, and the latest of equals.
-expect years_for([(2027, 7), (2028, 8), (2028, 6)], 10) == [2027, 2028, 2027]
-expect years_for([(2027, 8), (2028, 8), (2028, 6)], 10) == [2027, 2028, 2028]
+expect years_for([due(2027, need: 7), due(2028, need: 8), due(2028, need: 6)], 10)
+  == [2027, 2028, 2027]
+
+expect years_for([due(2027, need: 8), due(2028, need: 8), due(2028, need: 6)], 10)
+  == [2027, 2028, 2028]
 
 // A need counts in full past the field, and even keeps away one that needs nothing.
-expect years_for([(2028, 50), (2028, 20), (2028, 20), (2028, 1)], 10) == [2028, 2027, 2027, 2027]
-expect years_for([(2028, 11), (2028, 0)], 10) == [2028, 2027]
+expect years_for(
+  [due(2028, need: 50), due(2028, need: 20), due(2028, need: 20), due(2028, need: 1)],
+  10,
+) == [2028, 2027, 2027, 2027]
+
+expect years_for([due(2028, need: 11), due(2028, need: 0)], 10) == [2028, 2027]
 
 // The first and last years that there are.
-expect years_for([(9999, 1), (9999, 1), (1000, 1)], 1, from: 1000) == [9999, 9998, 1000]
-expect years_for([(9999, 1), (9999, 1), (1000, 1)], 1, from: 9999) == [9999, 9999, 9999]
+expect years_for([due(9999, need: 1), due(9999, need: 1), due(1000, need: 1)], 1, from: 1000)
+  == [9999, 9998, 1000]
+
+expect years_for([due(9999, need: 1), due(9999, need: 1), due(1000, need: 1)], 1, from: 9999)
+  == [9999, 9999, 9999]
 
 // All would fit as 4 + 3 + 3 in each year, which is the limit that README.md gives.
-expect years_for([4, 4, 3, 3, 3, 3].map(need => (2028, need)), 10)
+expect years_for([4, 4, 3, 3, 3, 3].map(need => due(2028, need)), 10)
   == [2028, 2028, 2027, 2027, 2027, 2028]
 
 // A year that can't hold the least plants is passed over, though it has less booked, or as little.
-expect years_with_least([(2027, 6, 6), (2028, 50, 5), (2028, 5, 5)], 10) == [2027, 2028, 2028]
-expect years_with_least([(2027, 8, 5), (2028, 8, 8), (2028, 5, 5)], 10) == [2027, 2028, 2027]
+expect years_for(
+  [
+    due(2027, need: 6, least_space: 6),
+    due(2028, need: 50, least_space: 5),
+    due(2028, need: 5, least_space: 5),
+  ],
+  10,
+) == [2027, 2028, 2028]
+
+expect years_for(
+  [
+    due(2027, need: 8, least_space: 5),
+    due(2028, need: 8, least_space: 8),
+    due(2028, need: 5, least_space: 5),
+  ],
+  10,
+) == [2027, 2028, 2027]
 
 // The one that has no year is the first to find none, and not the first listed.
-expect years_with_least([(2028, 11, 11), (2020, 6, 6), (2019, 6, 6)], 10) fails NoYear {
-  position: 1,
-}
+expect years_for(
+  [
+    due(2028, need: 11, least_space: 11),
+    due(2020, need: 6, least_space: 6),
+    due(2019, need: 6, least_space: 6),
+  ],
+  10,
+) fails NoYear { position: 1 }
 
 // With mixed plant spaces, it can miss that 4 + 3 + 3 fits twice, as README.md says.
-expect years_with_least([4, 4, 3, 3, 3, 3].map(least => (2028, least, least)), 10) fails NoYear {
-  position: 5,
-}
+expect years_for(
+  [4, 4, 3, 3, 3, 3].map(space => due(2028, space, least_space: space)),
+  10,
+) fails NoYear { position: 5 }
+
+data Booking { position: Int, year: Int, row: Row }
 
 // Follows the booking rules word for word, and keeps no totals.
-fn by_the_rules(rows: [(Int, Int, Int)], field: Int, from: Int) -> List<Int> {
-  var waiting = List.filled_by(rows.size, at => (rows[at].0, -rows[at].1, at)).sorted()
-  var made = List<(Int, Int, Int, Int)>()
-  for (regrow_by, _, at) in waiting {
-    (_, need, least) = rows[at]
+fn by_the_rules(rows: [Row], field: Int, from: Int) -> List<Int> {
+  waiting = List.filled_by(rows.size, at => (rows[at].regrow_by, -rows[at].need, at)).sorted()
+  var made = List<Booking>()
+  for (regrow_by, _, position) in waiting {
+    row = rows[position]
     var with_room = List<Int>(), by_need = List<(Int, Int)>()
     for year in from..=if regrow_by < from { from } else { regrow_by } {
-      there = made.filter(each => each.1 == year)
-      if there.sum(each => each.3) + least > field { continue }
-      booked = there.sum(each => each.2)
-      if booked + need <= field { with_room.push(year) }
-      by_need.push((booked, -year))
+      there = made.filter(each => each.year == year)
+      if there.sum(each => each.row.least_space) + row.least_space > field { continue }
+      booked = there.sum(each => each.row.need)
+      if booked + row.need <= field { with_room.push(year) }
+      by_need.push((booked, year))
     }
 
-    if by_need.is_empty() { fail NoYear { position: at } }
-    made.push((at, with_room.max() else -by_need.sorted()[0].1, need, least))
+    (_, least_booked) = by_need.min_by(((booked, year)) => (booked, -year))
+      else fail NoYear { position }
+    made.push(Booking { position, year: with_room.max() else least_booked, row })
   }
 
-  made.sorted().map(each => each.1)
+  made.sorted_by(each => each.position).map(each => each.year)
 }
 
 // There are few possible values, so that ties and full years are common.
@@ -83,23 +126,22 @@ type Deadline = Int where 2025 <= it <= 2031
 type Small = Int where 0 <= it <= 8
 
 test "every year is the one that the rules give" (samples: [(Deadline, Small); 12], field: Small) {
-  pairs: List<(Int, Int)> = samples[..each(3, 7, 12)].map(((year, need)) => (Int(year), Int(need)))
-  expect years_for(pairs, Amount(field))
-    == by_the_rules(pairs.map(((year, need)) => (year, need, 0)), field, 2027)
+  rows = samples[..each(3, 7, 12)].map(((regrow_by, need)) => due(regrow_by, need))
+  expect years_for(rows, Amount(field)) == by_the_rules(rows, field, 2027)
 }
 
-test "so it is with least plants, and so is a refusal" (
+test "with least plants, every year and every refusal is the one that the rules give" (
   samples: [(Deadline, Small, Small); 12],
   room: Small,
 ) {
-  rows: List<(Int, Int, Int)> = samples[..each(3, 7, 12)].map(
-    ((year, least, more)) => (Int(year), least + 2 * more, Int(least))
+  rows = samples[..each(3, 7, 12)].map(
+    ((regrow_by, least_space, more)) => due(regrow_by, least_space + 2 * more, least_space)
   )
   field = room + each(4, 12)
   expected = by_the_rules(rows, field, 2027) catch refusal {
-    expect years_with_least(rows, Amount(field)) fails actual and actual == refusal
+    expect years_for(rows, Amount(field)) fails actual and actual == refusal
     return
   }
 
-  expect years_with_least(rows, Amount(field)) == expected
+  expect years_for(rows, Amount(field)) == expected
 }
