@@ -10,6 +10,10 @@ import ./scheme { Scheme }
 pub data Goal { collection: Collection, level: Millionths, most_plants: Size = max_plants }
   where most_plants <= max_plants
 
+pub fn Goal.for_target(collection: Collection) -> Goal {
+  Goal { collection, level: collection.target.chance }
+}
+
 // The plants that are found reach the level, and one fewer wouldn't. If none are found, the most
 // that are allowed, or even more, were too few.
 pub spec fn Goal.is_answered(self, scheme: Scheme, found: Size?) -> Bool {

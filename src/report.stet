@@ -121,8 +121,7 @@ fn planting_rows(plan: Plan) -> Rows {
 }
 
 fn miss_rows(missed: [Allotment], take finder: Finder) -> Rows {
-  goals =
-    missed.map(each => Goal { collection: each.collection, level: each.collection.target.chance })
+  goals = missed.map(each => Goal.for_target(each.collection))
   var rows: Rows = [["collection", "loss", "target", "plants", "plants needed"]]
   for at, needed in finder.fewest_plants(goals) {
     rows.push([

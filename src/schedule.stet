@@ -65,8 +65,7 @@ fn plants_needed(stocks: [Stock], scheme: Scheme) -> (List<Size>, Finder) {
   claim result.0.size == stocks.size and result.1.scheme == scheme
 
   var finder = Finder(scheme)
-  goals =
-    stocks.map(each => Goal { collection: each.collection, level: each.collection.target.chance })
+  goals = stocks.map(each => Goal.for_target(each.collection))
   needed = finder.fewest_plants(goals).map(fewest => fewest else max_plants)
   (needed, finder)
 }
