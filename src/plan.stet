@@ -17,10 +17,13 @@ pub type LeastPlants = Int where 0 <= it <= 1000
 pub data Crowded { room: Size }
 
 pub Crowded is Shown {
-  fn text(self) -> LogLine {
-    plants = if @room == 1 { "plant" } else { "plants" }
-    "the field has room for {@room} {plants} of each collection, which is below --least-plants"
-  }
+  fn text(self) -> LogLine { lack_of_room(@room) }
+}
+
+// A plan's refusal and a schedule's both end with these words.
+pub fn lack_of_room(room: Size) -> LogLine {
+  plants = if room == 1 { "plant" } else { "plants" }
+  "the field has room for {room} {plants} of each collection, which is below --least-plants"
 }
 
 pub data Allotment { collection: Collection, plants: Size, risk: Millionths }

@@ -4,7 +4,7 @@ import parallel
 import ./booking { Need, Request }
 import ./collection { Name, PlantSpace, Space, Stock }
 import ./needs { Finder, Goal }
-import ./plan { Allotment, Crowded, LeastPlants, Plan }
+import ./plan { Allotment, LeastPlants, Plan }
 import ./plot { max_plants }
 import ./scheme { Scheme }
 import ./year { Year }
@@ -51,12 +51,14 @@ pub type Schedule {
     }
   }
 
-// No year up to `last_year` can hold this collection's least plants. `crowded` has the room for the
-// whole schedule, and not for one year.
-pub data Refusal { name: Name, last_year: Year, crowded: Crowded }
+// No year up to `last_year` can hold this collection's least plants. `room` is the largest number
+// below those that gives a schedule.
+pub data Refusal { name: Name, last_year: Year, room: LeastPlants }
 
 pub Refusal is Shown {
-  fn text(self) -> Text { "{@name} can't be sown by {Int(@last_year)}, as {@crowded}" }
+  fn text(self) -> Text {
+    "{@name} can't be sown by {Int(@last_year)}, as {plan.lack_of_room(@room)}"
+  }
 }
 
 // The fewest plants that meet each target, or the most that a plan can give if that's too few. The
@@ -221,19 +223,14 @@ pub fn spread(
   // What room_is_right needs to know.
   claim fails == not can_book(least_plants, stocks, plants_needed(stocks, scheme).0, field, from)
   claim if fails refusal {
-    refusal.crowded.room
-      == room_below(least_plants, stocks, plants_needed(stocks, scheme).0, field, from)
+    refusal.room == room_below(least_plants, stocks, plants_needed(stocks, scheme).0, field, from)
   }
 
   (needed, finder) = plants_needed(stocks, scheme)
   booked = booking.book(requests(stocks, needed, field, least_plants), field, from) catch unbooked {
     room = room_below(least_plants, stocks, needed, field, from)
     Stock { collection, regrow_by } = stocks[unbooked.position]
-    fail Refusal {
-      name: collection.name,
-      last_year: max(regrow_by, from),
-      crowded: Crowded { room },
-    }
+    fail Refusal { name: collection.name, last_year: max(regrow_by, from), room }
   }
 
   var years = booked.sorted()
@@ -258,10 +255,10 @@ pub proof fn room_is_right(
   fewer: LeastPlants,
 ) {
   claim if spread(stocks, field, scheme, from, least_plants) fails refusal {
-    refusal.crowded.room < least_plants
-      and (if spread(stocks, field, scheme, from, fewer) fails _ { fewer != refusal.crowded.room })
+    refusal.room < least_plants
+      and (if spread(stocks, field, scheme, from, fewer) fails _ { fewer != refusal.room })
       and if fewer < least_plants and spread(stocks, field, scheme, from, fewer) succeeds {
-        fewer <= refusal.crowded.room
+        fewer <= refusal.room
       }
   }
 }

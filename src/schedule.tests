@@ -123,7 +123,7 @@ test "with least plants, a plant that's larger than the field is refused, in its
   expect positions_by_year(stocks, 4, least: 1) fails Refusal {
     name: "1",
     last_year: 2028,
-    crowded: Crowded { room: 0 },
+    room: 0,
   }
 }
 
@@ -132,7 +132,7 @@ test "a refusal names the first collection that has no year, and the last of its
   expect positions_by_year(stocks, 19, least: 10) fails Refusal {
     name: "3",
     last_year: 2029,
-    crowded: Crowded { room: 9 },
+    room: 9,
   }
 }
 
@@ -151,7 +151,7 @@ test "a refusal has room for the largest number below that gives a schedule" (
   var largest = 0
   for least in 0..=8 {
     if refusal_of(stocks, Amount(space), least) is some(refusal) {
-      expect least > 0 and refusal.crowded.room == largest
+      expect least > 0 and refusal.room == largest
     } else {
       largest = least
     }
