@@ -61,41 +61,82 @@ pub Refusal is Shown {
   }
 }
 
-// The fewest plants that meet each target, or the most that a plan can give if that's too few. The
-// finder knows the risks that were worked out on the way.
-fn plants_needed(stocks: [Stock], scheme: Scheme) -> (List<Size>, Finder) {
-  claim result.0.size == stocks.size and result.1.scheme == scheme
+// What the collections ask of the field. None of it depends on the least plants, so it's worked out
+// once, and can be booked with any number of those.
+type Demand {
+  stocks: List<Stock>,
+  field: Space,
+  from: Year,
+  // The fewest plants that meet each target, or else the most that a plan gives.
+  needed: List<Size>,
+  finder: Finder,  // It knows the risks that were worked out on the way.
+}
+  claim @needed.size == @stocks.size
+
+fn Demand.new(stocks: [Stock], field: Space, scheme: Scheme, from: Year) -> Demand {
+  claim result.stocks == stocks and result.field == field and result.from == from
+  claim result.finder.scheme == scheme
 
   var finder = Finder(scheme)
   goals = stocks.map(each => Goal.for_target(each.collection))
   needed = finder.fewest_plants(goals).map(fewest => fewest else max_plants)
-  (needed, finder)
+  Demand { stocks, field, from, needed, finder }
 }
 
-fn requests(
-  stocks: [Stock],
-  needed: [Size],
-  field: Space,
-  least_plants: LeastPlants,
-) -> List<Request> {
-  claim result.size == stocks.size
-  claim every at, stock in stocks {
+fn Demand.requests(self, least_plants: LeastPlants) -> List<Request> {
+  claim result.size == @stocks.size
+  claim every at, stock in @stocks {
     result[at].regrow_by == stock.regrow_by
       and result[at].least == least_plants * stock.collection.plant_space.units
   }
 
-  List.filled_by(stocks.size, at => {
-    plant = i128(stocks[at].collection.plant_space.units)
+  List.filled_by(@stocks.size, at => {
+    plant = i128(@stocks[at].collection.plant_space.units)
 
     // It would keep others out of a year in which it can't be planted. With least plants it's
     // refused instead, and its need still sets its turn.
-    is_left_out = least_plants == 0 and plant > field.units
+    is_left_out = least_plants == 0 and plant > @field.units
     Request {
-      regrow_by: stocks[at].regrow_by,
-      need: if is_left_out { 0 } else { max(needed[at], least_plants) * plant },
+      regrow_by: @stocks[at].regrow_by,
+      need: if is_left_out { 0 } else { max(@needed[at], least_plants) * plant },
       least: least_plants * plant,
     }
   })
+}
+
+// Returns the year of each collection.
+fn Demand.book(self, least_plants: LeastPlants) -> List<Year> {
+  booking.book(@requests(least_plants), @field, @from)
+}
+
+fn Demand.can_book(self, least_plants: LeastPlants) -> Bool {
+  claim result or least_plants > 0
+
+  _ = @book(least_plants) catch _ { return false }
+  true
+}
+
+// Returns the largest number of least plants below `refused` that gives a schedule. Each is tried,
+// since a different number changes the bookings, and so fewer plants may not fit where more do.
+fn Demand.room_below(self, refused: LeastPlants) -> LeastPlants {
+  claim result == 0 or result < refused and @can_book(result)
+  claim every more in result + 1..refused { not @can_book(more) }
+
+  for fewer in reverse 1..refused {
+    if @can_book(fewer) { return fewer }
+  }
+
+  0
+}
+
+// Booking found no year for the collection at `position`.
+fn Demand.refusal(self, position: Size, least_plants: LeastPlants) -> Refusal {
+  Stock { collection, regrow_by } = @stocks[position]
+  Refusal {
+    name: collection.name,
+    last_year: max(regrow_by, @from),
+    room: @room_below(least_plants),
+  }
 }
 
 fn positions_in(year: Year, booked: [Year]) -> List<Size> {
@@ -107,61 +148,19 @@ fn positions_in(year: Year, booked: [Year]) -> List<Size> {
   positions
 }
 
-fn can_book(
-  least_plants: LeastPlants,
-  stocks: [Stock],
-  needed: [Size],
-  field: Space,
-  from: Year,
-) -> Bool {
-  claim result or least_plants > 0
-
-  _ = booking.book(requests(stocks, needed, field, least_plants), field, from) catch _ {
-    return false
-  }
-
-  true
-}
-
-// Returns the largest number of least plants below `refused` that gives a schedule. Each is tried,
-// since a different number changes the bookings, and so fewer plants may not fit where more do.
-fn room_below(
-  refused: LeastPlants,
-  stocks: [Stock],
-  needed: [Size],
-  field: Space,
-  from: Year,
-) -> LeastPlants {
-  claim result == 0 or result < refused and can_book(result, stocks, needed, field, from)
-  claim every more in result + 1..refused { not can_book(more, stocks, needed, field, from) }
-
-  for fewer in reverse 1..refused {
-    if can_book(fewer, stocks, needed, field, from) { return fewer }
-  }
-
-  0
-}
-
-fn season(
-  year: Year,
-  stocks: [Stock],
-  booked: [Year],
-  field: Space,
-  least_plants: LeastPlants,
-  finder: Finder,
-) -> Season {
-  claim result.year == year and result.plan.field == field and result.plan.scheme == finder.scheme
+fn Demand.season(self, year: Year, booked: [Year], least_plants: LeastPlants) -> Season {
+  claim result.year == year and result.plan.field == @field and result.plan.scheme == @finder.scheme
   claim result.plan.least_plants == least_plants and result.plan.rescues_most()
   claim every at, own_year in booked { own_year != year or result.positions.has(at) }
   claim every row, at in result.positions {
-    at < min(booked.size, stocks.size)
+    at < min(booked.size, @stocks.size)
       and booked[at] == year
-      and result.plan.allotments[row].collection == stocks[at].collection
+      and result.plan.allotments[row].collection == @stocks[at].collection
   }
 
   positions = positions_in(year, booked)
-  collections = positions.map(at => stocks[at].collection)
-  shared = plan.share(collections, field, finder.scheme, least_plants, finder) catch _ {
+  collections = positions.map(at => @stocks[at].collection)
+  shared = plan.share(collections, @field, @finder.scheme, least_plants, @finder) catch _ {
     panic("booking leaves room for the least plants")
   }
 
@@ -220,29 +219,28 @@ pub fn spread(
     }
   }
 
-  // What room_is_right needs to know.
-  claim fails == not can_book(least_plants, stocks, plants_needed(stocks, scheme).0, field, from)
+  // It's refused just when the demand can't be booked, and then has the demand's room. Runs that
+  // differ only in their least plants have the same demand, so room_is_right can compare them.
+  claim fails == not Demand(stocks, field, scheme, from).can_book(least_plants)
   claim if fails refusal {
-    refusal.room == room_below(least_plants, stocks, plants_needed(stocks, scheme).0, field, from)
+    refusal.room == Demand(stocks, field, scheme, from).room_below(least_plants)
   }
 
-  (needed, finder) = plants_needed(stocks, scheme)
-  booked = booking.book(requests(stocks, needed, field, least_plants), field, from) catch unbooked {
-    room = room_below(least_plants, stocks, needed, field, from)
-    Stock { collection, regrow_by } = stocks[unbooked.position]
-    fail Refusal { name: collection.name, last_year: max(regrow_by, from), room }
+  demand = Demand(stocks, field, scheme, from)
+  booked = demand.book(least_plants) catch unbooked {
+    fail demand.refusal(unbooked.position, least_plants)
   }
 
   var years = booked.sorted()
   years.dedup()
 
   // One year has too few collections to keep every core busy.
-  seasons = parallel.map(years, year => season(year, stocks, booked, field, least_plants, finder))
+  seasons = parallel.map(years, year => demand.season(year, booked, least_plants))
   prove every at, year in booked {
     years.find(year) is some(index) and seasons[index].positions.has(at)
   }
 
-  Schedule { stocks, scheme, seasons, finder }
+  Schedule { stocks: demand.stocks, scheme, seasons, finder: demand.finder }
 }
 
 // A refusal gives the largest number below the least plants that isn't refused in its turn.
