@@ -8,17 +8,17 @@ part proofs/booking
 // Space in ten-thousandths, which may be far more than any field has.
 pub type Need = i128 where it >= 0
 
-// `least` is the space for the collection's least plants, which its year has to hold.
-pub data Request { regrow_by: Year, need: Need, least: Need } where least <= need
+// The collection's year has to hold `least_space`, which is the space for its least plants.
+pub data Request { regrow_by: Year, need: Need, least_space: Need } where least_space <= need
 
 // The totals of the requests that are booked in one year.
-data Load { need: Need = 0, least: Need = 0 } where least <= need
+data Load { need: Need = 0, least_space: Need = 0 } where least_space <= need
 
 // None of the years of the request at `position` can hold its least plants.
 pub data NoYear { position: Size }
 
 fn Load.can_hold(self, request: Request, field: Space) -> Bool {
-  @least + request.least <= field.units
+  @least_space + request.least_space <= field.units
 }
 
 // `booked` has the loads so far in each of a collection's years, and the result is a position in
@@ -26,11 +26,11 @@ fn Load.can_hold(self, request: Request, field: Space) -> Bool {
 fn best_year(booked: [Load], request: Request, field: Space) -> Size? {
   // It's a year that can hold the least plants, if there is one.
   claim if result is some(at) {
-    at < booked.size and booked[at].least + request.least <= field.units
+    at < booked.size and booked[at].least_space + request.least_space <= field.units
   }
 
   claim if result is none {
-    every load in booked { load.least + request.least > field.units }
+    every load in booked { load.least_space + request.least_space > field.units }
   }
 
   // No later year has room for the need. If this one hasn't either, none has, and it's the latest
@@ -41,7 +41,7 @@ fn best_year(booked: [Load], request: Request, field: Space) -> Size? {
 
   claim if result is some(at) and booked[at].need + request.need > field.units {
     every other, load in booked {
-      load.least + request.least > field.units
+      load.least_space + request.least_space > field.units
         or load.need > booked[at].need
         or load.need == booked[at].need and other <= at
     }
@@ -105,9 +105,9 @@ pub fn book(requests: [Request], field: Space, from: Year) -> List<Year> {
   }
 
   // Only least plants can be refused. If all take the same space, no other choice would hold them.
-  claim if fails { requests.any(each => each.least > 0) }
+  claim if fails { requests.any(each => each.least_space > 0) }
   claim every space: Need, choice: [Year] {
-    if fails and requests.all(each => each.least == space) {
+    if fails and requests.all(each => each.least_space == space) {
       not is_roomy(choice, requests.map(each => each.regrow_by), space, field, from)
     }
   }
@@ -141,26 +141,41 @@ pub fn book(requests: [Request], field: Space, from: Year) -> List<Year> {
     }
 
     invariant every space: Need {
-      if requests.all(each => each.least == space) { is_tally(booked, placed, space, from) }
+      if requests.all(each => each.least_space == space) { is_tally(booked, placed, space, from) }
     }
 
-    Request { regrow_by, need, least } = requests[at]
+    Request { regrow_by, need, least_space } = requests[at]
     last = max(Int(regrow_by) - Int(from), 0)
     booked.grow_to(last + 1, Load {})
-    prove if requests.all(each => each.least == least) { is_tally(booked, placed, least, from) }
+    prove if requests.all(each => each.least_space == least_space) {
+      is_tally(booked, placed, least_space, from)
+    }
+
     wait = best_year(booked[..=last], requests[at], field) else {
       prove every choice: [Year] {
-        if requests.all(each => each.least == least) {
-          not is_roomy(choice, requests.map(each => each.regrow_by), least, field, from)
+        if requests.all(each => each.least_space == least_space) {
+          not is_roomy(choice, requests.map(each => each.regrow_by), least_space, field, from)
         }
       } by {
-        none_is_roomy(choice, requests.map(each => each.regrow_by), least, field, from, placed, at)
+        none_is_roomy(
+          choice,
+          requests.map(each => each.regrow_by),
+          least_space,
+          field,
+          from,
+          placed,
+          at,
+        )
       }
 
       fail NoYear { position: at }
     }
 
-    booked[wait] = Load { need: booked[wait].need + need, least: booked[wait].least + least }
+    booked[wait] = Load {
+      need: booked[wait].need + need,
+      least_space: booked[wait].least_space + least_space,
+    }
+
     spec placed = placed.with_item_at(at, Int(from) + wait)
     spec before = years
     years[at] = Year(Int(from) + wait)

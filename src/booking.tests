@@ -11,7 +11,7 @@ fn years_for(rows: [Row], field: Space, from: Year = 2027) -> List<Int> {
   requests = rows.map(row => Request {
     regrow_by: Year(row.regrow_by),
     need: row.need * 10_000,
-    least: row.least_space * 10_000,
+    least_space: row.least_space * 10_000,
   })
 
   book(requests, field, from).map(year => Int(year))

@@ -87,7 +87,7 @@ fn Demand.requests(self, least_plants: LeastPlants) -> List<Request> {
   claim result.size == @stocks.size
   claim every at, stock in @stocks {
     result[at].regrow_by == stock.regrow_by
-      and result[at].least == least_plants * stock.collection.plant_space.units
+      and result[at].least_space == least_plants * stock.collection.plant_space.units
   }
 
   List.filled_by(@stocks.size, at => {
@@ -99,7 +99,7 @@ fn Demand.requests(self, least_plants: LeastPlants) -> List<Request> {
     Request {
       regrow_by: @stocks[at].regrow_by,
       need: if is_left_out { 0 } else { max(@needed[at], least_plants) * plant },
-      least: least_plants * plant,
+      least_space: least_plants * plant,
     }
   })
 }

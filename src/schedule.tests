@@ -30,7 +30,7 @@ test "each year has the plan for those that are booked in it, and every miss is 
     } else {
       counted_need(each.collection, scheme, least)
     },
-    least: least * each.collection.plant_space.units,
+    least_space: least * each.collection.plant_space.units,
   })
 
   booked = booking.book(counted, field, 2027) catch unbooked {

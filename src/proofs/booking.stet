@@ -5,7 +5,9 @@ part of booking
 // `placed` has the year of each request so far, and 0 for the rest. Each year's load is `space` for
 // each that's in it.
 spec fn is_tally(booked: [Load], placed: [Int], space: Int, from: Year) -> Bool {
-  every offset, load in booked { load.least == placed.count_of(Int(from) + offset) * space }
+  every offset, load in booked {
+    load.least_space == placed.count_of(Int(from) + offset) * space
+  }
 }
 
 proof fn fewer_by(last: Int, choice: [Year], placed: [Int], from: Year) {
