@@ -21,6 +21,10 @@ fn Load.can_hold(self, request: Request, field: Space) -> Bool {
   @least_space + request.least_space <= field.units
 }
 
+fn Load.plus(self, request: Request) -> Load {
+  Load { need: @need + request.need, least_space: @least_space + request.least_space }
+}
+
 // `booked` has the loads so far in each of a collection's years, and the result is a position in
 // it.
 fn best_year(booked: [Load], request: Request, field: Space) -> Size? {
@@ -66,15 +70,6 @@ pub spec fn booked_in(year: Int, requests: [Request], years: [Year], count: Int)
     + if Int(years[count - 1]) == year { requests[count - 1].need } else { 0 }
 }
 
-proof fn one_moves(year: Int, requests: [Request], before: [Year], at: Int, to: Year, count: Int) {
-  require 0 <= at < before.size == requests.size, count <= before.size, Int(before[at]) != year
-  claim booked_in(year, requests, before.with_item_at(at, to), count)
-    == booked_in(year, requests, before, count)
-      + if at < count and Int(to) == year { requests[at].need } else { 0 }
-
-  if count > 0 { one_moves(year, requests, before, at, to, count - 1) }
-}
-
 // This choice gives each collection one of its own years, and `space` in it.
 pub spec fn is_roomy(
   choice: [Year],
@@ -113,80 +108,33 @@ pub fn book(requests: [Request], field: Space, from: Year) -> List<Year> {
   }
 
   turns = requests.sorted_indexes((a, b) => (a.regrow_by, -a.need) < (b.regrow_by, -b.need))
-  var years = List.filled(requests.size, from), booked = List<Load>()
-  spec var placed: [Int] = requests.map(_ => 0)
+  var years = List<Year?>.filled(requests.size, none), loads = List<Load>()
   for done, at in turns {
-    invariant every other, request in requests {
-      from <= years[other] <= max(request.regrow_by, from)
-    }
+    // Each is booked once, and those that expire sooner go first. A refusal rests on that.
+    invariant follows_turns(years, requests, turns, done)
 
-    invariant every turn in done..turns.size { years[turns[turn]] == from }
-    invariant every offset in 1..booked.size {
-      Int(from) + offset <= 9999
-        and booked[offset].need <= booked_in(Int(from) + offset, requests, years, requests.size)
-    }
+    // So `best_year` can judge a year by its load alone.
+    invariant loads_match(loads, years, requests, from)
 
-    invariant every turn in 0..done {
-      every later in Int(years[turns[turn]]) + 1..=Int(requests[turns[turn]].regrow_by) {
-        booked_in(later, requests, years, requests.size) + requests[turns[turn]].need > field.units
-      }
-    }
+    // Loads only grow, so a year that had no room for a request never comes to have it.
+    invariant none_is_early(years, requests, field, from)
 
-    invariant placed.size == requests.size
-      and every turn in done..turns.size { placed[turns[turn]] == 0 }
-    invariant every other, year in placed {
-      year == 0
-        or Int(from) <= year < Int(from) + booked.size
-          and (done == turns.size or requests[other].regrow_by <= requests[turns[done]].regrow_by)
-    }
-
-    invariant every space: Need {
-      if requests.all(each => each.least_space == space) { is_tally(booked, placed, space, from) }
-    }
-
-    Request { regrow_by, need, least_space } = requests[at]
-    last = max(Int(regrow_by) - Int(from), 0)
-    booked.grow_to(last + 1, Load {})
-    prove if requests.all(each => each.least_space == least_space) {
-      is_tally(booked, placed, least_space, from)
-    }
-
-    wait = best_year(booked[..=last], requests[at], field) else {
-      prove every choice: [Year] {
-        if requests.all(each => each.least_space == least_space) {
-          not is_roomy(choice, requests.map(each => each.regrow_by), least_space, field, from)
-        }
-      } by {
-        none_is_roomy(
-          choice,
-          requests.map(each => each.regrow_by),
-          least_space,
-          field,
-          from,
-          placed,
-          at,
-        )
-      }
-
+    request = requests[at]
+    last = max(Int(request.regrow_by) - Int(from), 0)
+    loads.grow_to(last + 1, Load {})
+    prove loads_match(loads, years, requests, from)
+    wait = best_year(loads[..=last], request, field) else {
+      proof no_choice_is_roomy(loads, years, requests, at, field, from)
       fail NoYear { position: at }
     }
 
-    booked[wait] = Load {
-      need: booked[wait].need + need,
-      least_space: booked[wait].least_space + least_space,
-    }
-
-    spec placed = placed.with_item_at(at, Int(from) + wait)
-    spec before = years
-    years[at] = Year(Int(from) + wait)
-    prove every later in Int(from) + 1..=9999 {
-      booked_in(later, requests, years, requests.size)
-        == booked_in(later, requests, before, requests.size)
-          + if later == Int(years[at]) { need } else { 0 }
-    } by {
-      one_moves(later, requests, before, at, years[at], requests.size)
-    }
+    year = Year(Int(from) + wait)
+    proof one_more_booked(years, requests, at, year)
+    loads[wait] = loads[wait].plus(request)
+    years[at] = year
   }
 
-  years
+  chosen = years.map(year => year else panic("every request has had its turn"))
+  proof all_booked(years, chosen, requests)
+  chosen
 }
