@@ -15,8 +15,8 @@ import ./year { Year }
 type Command =
   | plan(file: cli.File, Field)  // share a field among the collections in a CSV file
   | schedule(file: cli.File, Field, Start)  // spread the regrowing over several years
-  | compare(Compare)  // compare pooling the harvest with keeping one seed per plant
-  | counts(Counts)  // print the exact chance of every gene count
+  | compare(Planting)  // compare pooling the harvest with keeping one seed per plant
+  | counts(Planting, Keeping)  // print the exact chance of every gene count
 
 Command is cli.Cli
 
@@ -24,28 +24,22 @@ const usual_regrowings = 5
 
 type AskedPlants = Int where 1 <= it <= report.max_asked_plants
 
-data Compare {
+data Planting {
   frequency: Frequency,                 // of the variant in stored seed, as in 0.05, 5% or 1/20
   pollination: Pollination,             // self or cross
   plants: AskedPlants,                  // in each planting
   regrowings: Size = usual_regrowings,  // how many times the seed is regrown
 }
 
-Compare is cli.Cli {
+Planting is cli.Cli {
   frequency as "--frequency SHARE", pollination as "--pollination KIND"
 }
 
-data Counts {
-  frequency: Frequency,                 // of the variant in stored seed, as in 0.05, 5% or 1/20
-  pollination: Pollination,             // self or cross
-  plants: AskedPlants,                  // in each planting
-  regrowings: Size = usual_regrowings,  // how many times the seed is regrown
-  harvest: Harvest = :one_seed,         // how seed is kept for the next planting
+data Keeping {
+  harvest: Harvest = :one_seed,  // how seed is kept for the next planting
 }
 
-Counts is cli.Cli {
-  frequency as "--frequency SHARE", pollination as "--pollination KIND", harvest as "--harvest"
-}
+Keeping is cli.Cli { harvest as "--harvest" }
 
 data Field {
   space: Space,  // in the field, counted in plants unless FILE has a plant_space column
@@ -142,10 +136,9 @@ fn main() -> u8 {
   match command {
     :plan(file, field) => run_plan(file, field)
     :schedule(file, field, start) => run_schedule(file, field, start.from)
-    :compare(Compare { frequency, pollination, plants, regrowings }) => print(
-      report.comparison(Plot { frequency, pollination, harvest: :pooled, plants }, regrowings)
-    )
-    :counts(Counts { frequency, pollination, plants, regrowings, harvest }) =>
+    :compare(Planting { frequency, pollination, plants, regrowings }) =>
+      print(report.comparison(frequency, pollination, plants, regrowings))
+    :counts(Planting { frequency, pollination, plants, regrowings }, Keeping { harvest }) =>
       print(report.counts(Plot { frequency, pollination, harvest, plants }, regrowings))
   }
 }

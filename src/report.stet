@@ -7,7 +7,7 @@ import ./exact
 import ./needs { Finder, Goal }
 import ./percent
 import ./plan { Allotment, Plan }
-import ./plot { Harvest, Plot, max_plants }
+import ./plot { Frequency, Harvest, Plants, Plot, Pollination, max_plants }
 import ./risk
 import ./schedule { Schedule }
 import ./scheme { Scheme }
@@ -17,27 +17,28 @@ import ./year { Year }
 // The most plants that a curator may ask about directly, since the memory grows with them.
 pub const max_asked_plants = 100_000
 
-fn describe(plot: Plot) -> Text {
-  plants = plot.plants.with_noun(
-    "{plot.pollination}-pollinated plant",
-    "{plot.pollination}-pollinated plants",
-  )
-  "{plants}, with a variant at {plot.frequency}"
+fn describe(frequency: Frequency, pollination: Pollination, plants: Plants) -> Text {
+  counted = plants.with_noun("{pollination}-pollinated plant", "{pollination}-pollinated plants")
+  "{counted}, with a variant at {frequency}"
 }
 
-// Shows both harvests, whichever the plot has.
-pub fn comparison(plot: Plot, regrowings: Size) -> Text {
-  proved require plot.plants <= max_asked_plants
+pub fn comparison(
+  frequency: Frequency,
+  pollination: Pollination,
+  plants: Plants,
+  regrowings: Size,
+) -> Text {
+  proved require plants <= max_asked_plants
 
-  pooled = risk.history(Plot { ..plot, harvest: :pooled }, regrowings)
-  one_seed = risk.history(Plot { ..plot, harvest: :one_seed }, regrowings)
+  pooled = risk.history(Plot { frequency, pollination, harvest: :pooled, plants }, regrowings)
+  one_seed = risk.history(Plot { frequency, pollination, harvest: :one_seed, plants }, regrowings)
   var rows: List<List<Text>> = [["regrowings", "pooled", "one seed per plant"]]
   for done in 0..=regrowings {
     rows.push(["{done}", percent.text(pooled[done]), percent.text(one_seed[done])])
   }
 
   """
-    {describe(plot)}
+    {describe(frequency, pollination, plants)}
     Chance that it's lost:
 
     {unicode.format_table(rows, [:right, :right, :right])}
@@ -72,7 +73,7 @@ pub fn counts(plot: Plot, regrowings: Size) -> Text {
   rows.push(count_row("total", all_ways, chances.total))
   expected = fraction(all_carriers, chances.total.mul(nat(plot.genes())))
   """
-    {describe(plot)}
+    {describe(plot.frequency, plot.pollination, plot.plants)}
     Copies of it after {regrowings.with_noun("regrowing", "regrowings")} with {plot.harvest.phrase}:
 
     {unicode.format_table(rows, [:right, :right])}
