@@ -1,7 +1,7 @@
 // The curator's list of collections, and reading it from CSV.
 import ./percent { Millionths }
 import ./plot { Frequency, Pollination }
-import ./sheet { OptionalColumn, Row }
+import ./sheet { Column, Row }
 import ./year { Year }
 
 // The highest chance of loss that the curator accepts. No number of plants could meet 0.
@@ -53,12 +53,15 @@ pub ListError is Shown {
   }
 }
 
-const required_columns: List<Text> = ["name", "frequency", "pollination"]
-
-const optional_columns: List<OptionalColumn> = [
-  OptionalColumn { name: "target", stem: "target" },
-  OptionalColumn { name: "plant_space", stem: "spac" },
+const list_columns: List<Column> = [
+  Column { name: "name" },
+  Column { name: "frequency" },
+  Column { name: "pollination" },
+  Column { name: "target", presence: :optional("target") },
+  Column { name: "plant_space", presence: :optional("spac") },
 ]
+
+const stock_columns: List<Column> = list_columns + [Column { name: "regrow_by" }]
 
 fn is_pollination(cell: Str) -> Bool { Pollination.read(cell) is not none }
 
@@ -79,8 +82,8 @@ fn read_row(row: Row, usual_target: Target) -> Collection {
   }
 }
 
-// The curator has to be told of `ignored_headings`, since one may be meant for an optional column.
-pub data Listing<T> { collections: List<T>, ignored_headings: List<Text> }
+// The curator has to be told of `ignored_columns`, since one may be meant for an optional column.
+pub data Listing<T> { entries: List<T>, ignored_columns: List<Text> }
 
 spec fn is_given(space: Amount, row: Row) -> Bool {
   row.get("plant_space") is some(cell) and Amount.read(cell) == space
@@ -128,19 +131,19 @@ fn read_rows(rows: [Row], usual_target: Target) -> List<Collection> {
 }
 
 pub fn read_list(text: Str, usual_target: Target) -> Listing<Collection> {
-  saved = sheet.read(text, required_columns, optional_columns, is_pollination)
+  saved = sheet.read(text, list_columns, is_pollination)
   collections = read_rows(saved.rows, usual_target)
-  Listing { collections, ignored_headings: saved.ignored_headings }
+  Listing { entries: collections, ignored_columns: saved.ignored_columns }
 }
 
 // Reads a list that also has a regrow_by column.
 pub fn read_stocks(text: Str, usual_target: Target) -> Listing<Stock> {
-  saved = sheet.read(text, required_columns + ["regrow_by"], optional_columns, is_pollination)
+  saved = sheet.read(text, stock_columns, is_pollination)
   collections = read_rows(saved.rows, usual_target)
   stocks = List.filled_by(collections.size, at => Stock {
     collection: collections[at],
     regrow_by: saved.rows[at].required<Year>("regrow_by"),
   })
 
-  Listing { collections: stocks, ignored_headings: saved.ignored_headings }
+  Listing { entries: stocks, ignored_columns: saved.ignored_columns }
 }

@@ -10,7 +10,7 @@ fn refusal(text: Str) -> Text {
 
 test "target and plant_space may be blank or missing" {
   text = each("{header}Teff,1/30,self,,\n", "name,frequency,pollination\nTeff,1/30,self")
-  expect read_list(text, usual).collections == [
+  expect read_list(text, usual).entries == [
     Collection {
       name: "Teff",
       frequency: Frequency { parts: 1, whole: 30 },
@@ -24,7 +24,7 @@ test "target and plant_space may be blank or missing" {
 test "a spreadsheet's export is read" {
   text = "\u{feff}Pollination, Name ,Origin,Frequency,Plant space,Target\r\n"
     + "Cross,\"Maíz, blue\",Peru, 2.5% ,0.25,0.01\r\n,,,,,\r\n"
-  expect read_list(text, usual).collections == [
+  expect read_list(text, usual).entries == [
     Collection {
       name: "Maíz, blue",
       frequency: Frequency { parts: 1, whole: 40 },
@@ -68,7 +68,7 @@ test "no blank rows or other columns change what's read" (clutter: List<Clutter>
   }
 
   cluttered = rows.map(row => row.join(",")).join("\n")
-  expect read_list(cluttered, usual).collections == read_list(plain, usual).collections
+  expect read_list(cluttered, usual).entries == read_list(plain, usual).entries
 }
 
 table Remark | typed: Str                         | is_stray: Bool {
@@ -98,7 +98,7 @@ test "wherever quotation marks stray, each collection is read as typed or the li
     return
   }
 
-  expect listing.collections.map(collection => "{collection.name} {collection.frequency}")
+  expect listing.entries.map(collection => "{collection.name} {collection.frequency}")
     == List.filled_by(typed.size, at => "c{at} {at + 1}%")
 }
 
@@ -255,9 +255,9 @@ test "each collection gets the year in its own row, and only stocks have one" {
   text = "Regrow by,name,frequency,pollination,Notes\n 2031 ,A,5%,self,\n,,,,\n1000,B,1%,cross,\n"
   dated = read_stocks(text, usual)
   plain = read_list(text, usual)
-  expect dated.collections.map(stock => Int(stock.regrow_by)) == [2031, 1000]
-  expect dated.collections.map(stock => stock.collection) == plain.collections
-  expect dated.ignored_headings == ["Notes"] and plain.ignored_headings == ["Regrow by", "Notes"]
+  expect dated.entries.map(stock => Int(stock.regrow_by)) == [2031, 1000]
+  expect dated.entries.map(stock => stock.collection) == plain.entries
+  expect dated.ignored_columns == ["Notes"] and plain.ignored_columns == ["Regrow by", "Notes"]
 }
 
 test "a wrong year is refused by its line and column, but not where it's ignored" {
@@ -323,6 +323,6 @@ test "every column that shows anything is either read or named" (extras: List<([
   }
 
   text = [0, 1, 2].map(row => columns.map(cells => cells[row]).join(",")).join("\n")
-  expect read_stocks(text, usual).ignored_headings == expected
-  expect read_list(text, usual).ignored_headings.filter(name => name != "regrow_by") == expected
+  expect read_stocks(text, usual).ignored_columns == expected
+  expect read_list(text, usual).ignored_columns.filter(name => name != "regrow_by") == expected
 }

@@ -95,11 +95,11 @@ fn answer_list<T, E: Shown>(
 ) -> u8 {
   text = io.read_text(file.path()) catch e { return io.report(bad_input, "regrow: {e}") }
   listing = read(text) catch e { return refuse(file, "{e}") }
-  answer = work_out(listing.collections) catch e { return refuse(file, "{e}") }
+  answer = work_out(listing.entries) catch e { return refuse(file, "{e}") }
   exit_code = print(answer.text, if answer.meets_targets { succeeded } else { target_missed })
 
   // This comes last, so that a long plan doesn't scroll it out of sight.
-  warn_of_ignored(file, listing.ignored_headings, known)
+  warn_of_ignored(file, listing.ignored_columns, known)
   exit_code
 }
 

@@ -58,11 +58,13 @@ pub fn Row.required<T: FromText>(self, column: Str) -> T {
   @optional<T>(column) else fail @error(column, T.misfit)
 }
 
-// If this column is missing, a heading that contains `stem` may have been meant for it.
-pub data OptionalColumn { name: Text, stem: Text }
+// If an optional column is missing, a heading that contains `stem` may have been meant for it.
+pub type Presence = required | optional(stem: Text)
 
-// A column with a blank heading is among `ignored_headings` by its number, unless it's all blank.
-pub data Sheet { rows: List<Row> = [], ignored_headings: List<Text> = [] }
+pub data Column { name: Text, presence: Presence = :required }
+
+// `ignored_columns` names the others that show anything, by their headings or else their numbers.
+pub data Sheet { rows: List<Row> = [], ignored_columns: List<Text> = [] }
 
 const line_ends = ascii_set("\r\n")
 
@@ -83,57 +85,74 @@ fn next_filled_row(edit reader: csv.Reader, marks_a_row: fn(Str) -> Bool) -> Boo
   false
 }
 
-// The first row that isn't blank has the headings. `marks_a_row` knows a cell that every later row
-// has, and that a line of a note seldom does.
-pub fn read(
-  text: Str,
-  required: [Text],
-  optional: [OptionalColumn],
-  marks_a_row: fn(Str) -> Bool,
-) -> Sheet {
-  var reader = csv.reader(text, ','), sheet = Sheet {}
-  if not next_filled_row(edit reader, marks_a_row) { return sheet }
+type Header {
+  headings: List<Text>,
+  positions: Map<Text, Size>,  // of the wanted columns, by their names
+  others: List<Size>,  // the positions of the rest, apart from any that repeats an earlier heading
+}
 
-  headings = reader.row.map(heading => visible(heading))
-  wanted = required + optional.map(column => column.name)
-  var positions = Map<Text, Size>(), ignored = List<(Size, Text)>(), blank_so_far = List<Size>()
+fn Header.new(cells: [Text], wanted: [Column]) -> Header {
+  headings = cells.map(cell => visible(cell))
+  var positions = Map<Text, Size>(), others = List<Size>()
   for at, heading in headings {
-    if wanted.first_where(column => letters(column) == letters(heading)) is some(column) {
-      if positions.has(column) { fail SheetError.repeated_column(column) }
-      positions[column] = at
-    } else if heading.is_empty() {
-      blank_so_far.push(at)
-    } else if headings.find(heading) == at {
-      ignored.push((at, heading))
+    if wanted.first_where(column => letters(column.name) == letters(heading)) is some(column) {
+      if positions.has(column.name) { fail SheetError.repeated_column(column.name) }
+      positions[column.name] = at
+    } else if heading.is_empty() or headings.find(heading) == at {
+      others.push(at)
     }
   }
 
-  for column in required {
-    if not positions.has(column) { fail SheetError.missing_column(column, headings) }
+  Header { headings, positions, others }
+}
+
+// Fails if a required column is missing, or else if a heading may be meant for an optional one.
+fn Header.check_for_missing(self, wanted: [Column]) {
+  missing = wanted.filter(column => not @positions.has(column.name))
+  if missing.first_where(column => column.presence is :required) is some(column) {
+    fail SheetError.missing_column(column.name, @headings)
   }
 
-  for column in optional {
-    if positions.has(column.name) { continue }
-    alike = ignored.map(each => each.1).filter(heading => letters(heading).contains(column.stem))
+  for column in missing {
+    :optional(stem) = column.presence else continue
+    alike = @others.map(at => @headings[at]).filter(heading => letters(heading).contains(stem))
     if not alike.is_empty() { fail SheetError.unclear_column(column.name, alike) }
   }
+}
 
-  while next_filled_row(edit reader, marks_a_row) {
-    // A stray comma, as in 2,5, would otherwise shift or cut a number.
-    if reader.row.size != headings.size { fail SheetError.wrong_width(reader.line) }
-    var cells = Map<Text, Text>()
-    for column, at in positions {
-      if not is_blank(reader.row[at]) { cells[column] = reader.row[at].trim() }
-    }
+fn Header.read_row(self, typed: [Text], line: Size) -> Row {
+  // A stray comma, as in 2,5, would otherwise shift or cut a number.
+  if typed.size != @headings.size { fail SheetError.wrong_width(line) }
 
-    sheet.rows.push(Row { line: reader.line, cells })
-    for at in blank_so_far {
-      if not is_blank(reader.row[at]) { ignored.push((at, "column {at + 1}")) }
-    }
-
-    blank_so_far.retain(at => is_blank(reader.row[at]))
+  var cells = Map<Text, Text>()
+  for column, at in @positions {
+    if not is_blank(typed[at]) { cells[column] = typed[at].trim() }
   }
 
-  sheet.ignored_headings = ignored.sorted().map(each => each.1)
-  sheet
+  Row { line, cells }
+}
+
+fn Header.column_name(self, at: Size) -> Text {
+  if @headings[at].is_empty() { "column {at + 1}" } else { @headings[at] }
+}
+
+// The first row that isn't blank has the headings. `marks_a_row` knows a cell that every later row
+// has, and that a line of a note seldom does.
+pub fn read(text: Str, wanted: [Column], marks_a_row: fn(Str) -> Bool) -> Sheet {
+  var reader = csv.reader(text, ',')
+  if not next_filled_row(edit reader, marks_a_row) { return Sheet {} }
+
+  header = Header(reader.row, wanted)
+  header.check_for_missing(wanted)
+
+  var rows = List<Row>(), shows_anything = header.headings.map(heading => not heading.is_empty())
+  while next_filled_row(edit reader, marks_a_row) {
+    rows.push(header.read_row(reader.row, reader.line))
+    for at in header.others {
+      if not shows_anything[at] { shows_anything[at] = not is_blank(reader.row[at]) }
+    }
+  }
+
+  ignored = header.others.filter(at => shows_anything[at])
+  Sheet { rows, ignored_columns: ignored.map(at => header.column_name(at)) }
 }
