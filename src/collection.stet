@@ -83,7 +83,7 @@ fn read_row(row: Row, usual_target: Target) -> Collection {
 }
 
 // The curator has to be told of `ignored_columns`, since one may be meant for an optional column.
-pub data Listing<T> { entries: List<T>, ignored_columns: List<Text> }
+pub data Listing<T> { entries: List<T>, read_columns: List<Column>, ignored_columns: List<Text> }
 
 spec fn is_given(space: Amount, row: Row) -> Bool {
   row.get("plant_space") is some(cell) and Amount.read(cell) == space
@@ -133,7 +133,11 @@ fn read_rows(rows: [Row], usual_target: Target) -> List<Collection> {
 pub fn read_list(text: Str, usual_target: Target) -> Listing<Collection> {
   saved = sheet.read(text, list_columns, is_pollination)
   collections = read_rows(saved.rows, usual_target)
-  Listing { entries: collections, ignored_columns: saved.ignored_columns }
+  Listing {
+    entries: collections,
+    read_columns: list_columns,
+    ignored_columns: saved.ignored_columns,
+  }
 }
 
 // Reads a list that also has a regrow_by column.
@@ -145,5 +149,5 @@ pub fn read_stocks(text: Str, usual_target: Target) -> Listing<Stock> {
     regrow_by: saved.rows[at].required<Year>("regrow_by"),
   })
 
-  Listing { entries: stocks, ignored_columns: saved.ignored_columns }
+  Listing { entries: stocks, read_columns: stock_columns, ignored_columns: saved.ignored_columns }
 }

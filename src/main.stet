@@ -5,7 +5,7 @@ import system
 import ./collection { Listing, Space, Target }
 import ./plan { LeastPlants }
 import ./plot { Frequency, Harvest, Plot, Pollination }
-import ./report
+import ./report { Answer }
 import ./schedule
 import ./scheme { Scheme }
 import ./sheet
@@ -72,24 +72,22 @@ fn print(text: Str, exit_code: u8 = succeeded) -> u8 {
   exit_code
 }
 
-fn warn_of_ignored(file: cli.File, headings: [Text], known: LogLine) {
-  if headings.is_empty() { return }
-  columns = if headings.size == 1 { "column" } else { "columns" }
-  listed = system.unquoted_line("the {columns} {sheet.quoted(headings)}")
-  Log.line("regrow: {file}: ignored {listed}. Only {known} are read.")
+fn warn_of_ignored<T>(file: cli.File, listing: Listing<T>) {
+  if listing.ignored_columns.is_empty() { return }
+
+  columns = if listing.ignored_columns.size == 1 { "column" } else { "columns" }
+  ignored = system.unquoted_line("the {columns} {sheet.quoted(listing.ignored_columns)}")
+  read = system.unquoted_line(sheet.names_in_words(listing.read_columns))
+  Log.line("regrow: {file}: ignored {ignored}. Only {read} are read.")
 }
 
 fn refuse(file: cli.File, reason: Str) -> u8 {
   io.report(bad_input, "regrow: {file}: {system.unquoted_line(reason)}")
 }
 
-data Answer { text: Text, meets_targets: Bool }
-
-// Reads the list in `file`, whose `known` columns are those that `read` uses, and prints its
-// answer.
+// Reads the list in `file`, and prints its answer.
 fn answer_list<T, E: Shown>(
   file: cli.File,
-  known: LogLine,
   read: fn(Str) -> Listing<T> fails E,
   work_out: fn([T]) -> Answer fails E,
 ) -> u8 {
@@ -99,43 +97,29 @@ fn answer_list<T, E: Shown>(
   exit_code = print(answer.text, if answer.meets_targets { succeeded } else { target_missed })
 
   // This comes last, so that a long plan doesn't scroll it out of sight.
-  warn_of_ignored(file, listing.ignored_columns, known)
+  warn_of_ignored(file, listing)
   exit_code
 }
 
 fn Field.scheme(self) -> Scheme { Scheme { harvest: @harvest, regrowings: @regrowings } }
 
-fn run_plan(file: cli.File, field: Field) -> u8 {
-  known: LogLine = "name, frequency, pollination, target and plant_space"
-  answer_list(
-    file,
-    known,
-    text => collection.read_list(text, field.target),
-    collections => {
-      shared = plan.share(collections, field.space, field.scheme(), field.least_plants)
-      Answer { text: report.field_plan(shared), meets_targets: shared.misses().is_empty() }
-    },
-  )
-}
-
-fn run_schedule(file: cli.File, field: Field, from: Year) -> u8 {
-  known: LogLine = "name, frequency, pollination, target, plant_space and regrow_by"
-  answer_list(
-    file,
-    known,
-    text => collection.read_stocks(text, field.target),
-    stocks => {
-      spread = schedule.spread(stocks, field.space, field.scheme(), from, field.least_plants)
-      Answer { text: report.field_schedule(spread), meets_targets: spread.misses().is_empty() }
-    },
-  )
-}
-
 fn main() -> u8 {
   command = cli.read<Command>("regrow") catch e { return cli.report(e) }
   match command {
-    :plan(file, field) => run_plan(file, field)
-    :schedule(file, field, start) => run_schedule(file, field, start.from)
+    :plan(file, field) => answer_list(
+      file,
+      text => collection.read_list(text, field.target),
+      collections => report.field_plan(
+        plan.share(collections, field.space, field.scheme(), field.least_plants)
+      ),
+    )
+    :schedule(file, field, Start { from }) => answer_list(
+      file,
+      text => collection.read_stocks(text, field.target),
+      stocks => report.field_schedule(
+        schedule.spread(stocks, field.space, field.scheme(), from, field.least_plants)
+      ),
+    )
     :compare(Planting { frequency, pollination, plants, regrowings }) =>
       print(report.comparison(frequency, pollination, plants, regrowings))
     :counts(Planting { frequency, pollination, plants, regrowings }, Keeping { harvest }) =>

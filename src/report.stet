@@ -157,14 +157,19 @@ fn space_used(plan: Plan) -> Text {
   "{planted} planted and {space_text(plan.spare)} spare, of {space_text(plan.field)}"
 }
 
-pub fn field_plan(plan: Plan) -> Text {
-  """
+// What's printed for a list, and whether every collection in it meets its target.
+pub data Answer { text: Text, meets_targets: Bool }
+
+pub fn field_plan(plan: Plan) -> Answer {
+  missed = plan.misses()
+  text = """
     Plan for {scheme_text(plan.scheme)}
     Space: {space_used(plan)}
 
     {table_text(planting_rows(plan), word_columns: 2)}
-    {verdict(miss_rows(plan.misses(), Finder(plan.scheme)))}
+    {verdict(miss_rows(missed, Finder(plan.scheme)))}
     """
+  Answer { text, meets_targets: missed.is_empty() }
 }
 
 fn with_years(rows: Rows, heading: Str, years: [Year]) -> Rows {
@@ -174,7 +179,7 @@ fn with_years(rows: Rows, heading: Str, years: [Year]) -> Rows {
   List.filled_by(rows.size, at => rows[at] + [cells[at]])
 }
 
-pub fn field_schedule(schedule: Schedule) -> Text {
+pub fn field_schedule(schedule: Schedule) -> Answer {
   var text = "Schedule for {scheme_text(schedule.scheme)}\n\n"
   for season in schedule.seasons {
     deadlines = season.positions.map(at => schedule.stocks[at].regrow_by)
@@ -184,5 +189,6 @@ pub fn field_schedule(schedule: Schedule) -> Text {
 
   missed = schedule.misses()
   rows = miss_rows(missed.map(each => each.allotment), schedule.finder)
-  text + verdict(with_years(rows, "year", missed.map(each => each.year)))
+  text.add(verdict(with_years(rows, "year", missed.map(each => each.year))))
+  Answer { text, meets_targets: missed.is_empty() }
 }

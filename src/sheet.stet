@@ -63,6 +63,14 @@ pub type Presence = required | optional(stem: Text)
 
 pub data Column { name: Text, presence: Presence = :required }
 
+// As in "name, frequency and target".
+pub fn names_in_words(columns: [Column]) -> Text {
+  require columns.size >= 2
+
+  names = columns.map(column => column.name)
+  "{names[..names.size - 1].join(", ")} and {names[names.size - 1]}"
+}
+
 // `ignored_columns` names the others that show anything, by their headings or else their numbers.
 pub data Sheet { rows: List<Row> = [], ignored_columns: List<Text> = [] }
 
