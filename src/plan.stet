@@ -8,7 +8,7 @@ import ./percent { Millionths }
 import ./plot { max_plants }
 import ./scheme { Scheme }
 
-part proofs/plan, proofs/rescue
+part proofs/plan, proofs/first_plants
 
 // The plants that every collection is given, whatever its target.
 pub type LeastPlants = Int where 0 <= it <= 1000
@@ -35,7 +35,7 @@ fn Allotment.can_grow(self, spare: Space) -> Bool {
 }
 
 // The space that's planted, in ten-thousandths.
-pub spec fn planted(allotments: [Allotment]) -> Int {
+pub spec fn planted_space(allotments: [Allotment]) -> Int {
   allotments.sum(allotment => allotment.plants * allotment.collection.plant_space.units)
 }
 
@@ -47,7 +47,7 @@ pub type Plan {
   pub readonly spare: Space,
 }
   // The plan never exceeds the field, since what's spare can't be negative.
-  claim planted(@allotments) + @spare.units == @field.units
+  claim planted_space(@allotments) + @spare.units == @field.units
 
   // Every collection has at least the least plants.
   claim every allotment in @allotments { allotment.plants >= @least_plants }
@@ -86,7 +86,7 @@ pub spec fn needs_all(collection: Collection, plants: Size, field: Space, scheme
 // The rival shares the same field among the same collections, and gives each the least plants or
 // more. It only counts if more plants never raise their risks, as far as a search may look.
 pub spec fn Plan.has_rival(self, rival: Rival) -> Bool {
-  planted(rival.allotments) <= @field.units
+  planted_space(rival.allotments) <= @field.units
     and rival.allotments.size == @allotments.size
     and every at, allotment in rival.allotments {
       allotment.collection == @allotments[at].collection
@@ -97,22 +97,24 @@ pub spec fn Plan.has_rival(self, rival: Rival) -> Bool {
 }
 
 // How many of the collections that need a plant have one. Only a target of 100% is met with none.
-pub spec fn rescued(allotments: [Allotment]) -> Int {
+pub spec fn first_plants_given(allotments: [Allotment]) -> Int {
   allotments.count(each => each.plants > 0 and each.collection.target.chance < percent.million)
 }
 
 // The other allotments share the same field among the same collections, in any way at all.
-pub spec fn Plan.could_be(self, other: [Allotment]) -> Bool {
-  planted(other) <= @field.units
+pub spec fn Plan.has_first_plant_rival(self, other: [Allotment]) -> Bool {
+  planted_space(other) <= @field.units
     and other.size == @allotments.size
     and every at, allotment in other { allotment.collection == @allotments[at].collection }
 }
 
-pub spec fn Plan.rescues_most(self) -> Bool {
+pub spec fn Plan.gives_most_first_plants(self) -> Bool {
   opaque
 
   every other: [Allotment] {
-    if @could_be(other) { rescued(other) <= rescued(@allotments) }
+    if @has_first_plant_rival(other) {
+      first_plants_given(other) <= first_plants_given(@allotments)
+    }
   }
 }
 
@@ -159,7 +161,7 @@ fn Allotment.space_to_start(self) -> Space {
 // A tie goes to the collection with the fewest plants, and then to the first in the list. But among
 // those with none, the smallest plant goes first, so that as many as possible get one.
 fn Plan.most_vulnerable(self) -> Size? {
-  claim if result is some(at) { @is_most_vulnerable(at) and @is_next(at) }
+  claim if result is some(at) { @is_most_vulnerable(at) and @is_next_for_first_plant(at) }
   claim if result is none {
     every allotment in @allotments { not allotment.can_grow(@spare) }
   }
@@ -223,14 +225,14 @@ fn Plan.plants_at(self, mark: Mark, edit finder: Finder) -> List<Size>? {
     every at, plants in wanted { not @has_room(at, plants) or @may_have(at, plants) }
   }
 
-  claim if result is some(wanted) { @is_in_turn(wanted) }
+  claim if result is some(wanted) { @keeps_first_plant_order(wanted) }
 
   to_reach = finder.fewest_plants(@allotments.map(each => each.goal(mark.level, @spare)))
   to_pass = finder.fewest_plants(@allotments.map(each => each.goal(mark.level - 1, @spare)))
   var wanted = List<Size>()
   for at, reached in to_reach {
     invariant wanted.size == at
-    invariant every done, plants in wanted { @starts_all(done, mark, plants) }
+    invariant every done, plants in wanted { @mark_gives_first_plant(done, mark, plants) }
 
     tied = if to_pass[at] is some(passed) { min(passed, mark.plants) } else { mark.plants }
     wanted.push(max(max(try reached, tied), @allotments[at].plants))
@@ -255,7 +257,7 @@ fn Plan.plants_at(self, mark: Mark, edit finder: Finder) -> List<Size>? {
 fn Plan.growth_to(self, mark: Mark, edit finder: Finder) -> List<Size>? {
   proved require finder.scheme == @scheme
   claim finder.scheme == @scheme
-  claim if result is some(wanted) { @may_leap_to(wanted) and @is_in_turn(wanted) }
+  claim if result is some(wanted) { @may_leap_to(wanted) and @keeps_first_plant_order(wanted) }
 
   wanted = try @plants_at(mark, edit finder)
   var spare = @spare.units
@@ -278,7 +280,7 @@ fn Plan.growth_to(self, mark: Mark, edit finder: Finder) -> List<Size>? {
 // would work out the risk for every number of plants on the way.
 fn Plan.longest_leap(self, edit finder: Finder) -> List<Size> {
   proved require finder.scheme == @scheme
-  claim finder.scheme == @scheme and @may_leap_to(result) and @is_in_turn(result)
+  claim finder.scheme == @scheme and @may_leap_to(result) and @keeps_first_plant_order(result)
 
   if @growth_to(Mark.numbered(last_mark), edit finder) is some(to_targets) { return to_targets }
 
@@ -286,7 +288,7 @@ fn Plan.longest_leap(self, edit finder: Finder) -> List<Size> {
   proof no_extra_space(@allotments, best, 0)
   while too_far - fits > 1 {
     // The best so far is always a leap that the plan could make.
-    invariant finder.scheme == @scheme and @may_leap_to(best) and @is_in_turn(best)
+    invariant finder.scheme == @scheme and @may_leap_to(best) and @keeps_first_plant_order(best)
 
     middle = (fits + too_far) / 2
     if @growth_to(Mark.numbered(middle), edit finder) is some(wanted) {
@@ -301,8 +303,11 @@ fn Plan.longest_leap(self, edit finder: Finder) -> List<Size> {
 }
 
 fn Plan.leap(edit self, edit finder: Finder) {
-  proved require finder.scheme == @scheme, @can_afford(@plants()), @is_fair()
-  claim finder.scheme == @scheme and @continues(old self) and @can_afford(@plants()) and @is_fair()
+  proved require finder.scheme == @scheme, @can_afford(@plants()), @is_in_first_plant_order()
+  claim finder.scheme == @scheme
+    and @continues(old self)
+    and @can_afford(@plants())
+    and @is_in_first_plant_order()
 
   wanted = @longest_leap(edit finder)
   for at, plants in wanted {
@@ -317,12 +322,15 @@ fn Plan.leap(edit self, edit finder: Finder) {
 
   prove @plants() == wanted
   proof same_rivals(old self, self)
-  proof stays_fair(old self, self)
+  proof stays_in_first_plant_order(old self, self)
 }
 
 fn Plan.add_one_plant(edit self, at: Size) {
-  proved require @is_most_vulnerable(at), @is_next(at), @can_afford(@plants()), @is_fair()
-  claim @continues(old self) and @can_afford(@plants()) and @is_fair()
+  proved require @is_most_vulnerable(at),
+    @is_next_for_first_plant(at),
+    @can_afford(@plants()),
+    @is_in_first_plant_order()
+  claim @continues(old self) and @can_afford(@plants()) and @is_in_first_plant_order()
 
   @add_plants(at, 1)
   prove every rival: Rival {
@@ -333,7 +341,7 @@ fn Plan.add_one_plant(edit self, at: Size) {
     one_more_plant(old self, rival, at, @plants())
   }
 
-  proof stays_fair(old self, self)
+  proof stays_in_first_plant_order(old self, self)
 }
 
 // `primed` may already know some of the risks, which only saves time.
@@ -381,7 +389,7 @@ pub fn share(
   }
 
   // No other sharing gives a plant to more of the collections that need one.
-  claim if succeeds { result.rescues_most() }
+  claim if succeeds { result.gives_most_first_plants() }
 
   var plan = Plan.start(collections, field, scheme, least_plants)
   var finder = primed else Finder(scheme)
@@ -389,7 +397,7 @@ pub fn share(
   proof every_rival_leads(plan)
   loop {
     invariant finder.scheme == scheme and plan.continues(start) and plan.can_afford(plan.plants())
-    invariant plan.is_fair()
+    invariant plan.is_in_first_plant_order()
 
     plan.leap(edit finder)
 
@@ -406,7 +414,10 @@ pub fn share(
         matched_or_can_grow(plan, rival)
       }
 
-      prove if plan.is_finished() { plan.rescues_most() } by { finished_fairly(plan) }
+      prove if plan.is_finished() { plan.gives_most_first_plants() } by {
+        finishes_with_most_first_plants(plan)
+      }
+
       at = plan.most_vulnerable() else return plan
       plan.add_one_plant(at)
     }

@@ -50,18 +50,19 @@ test "no other sharing that gives all the least plants leaves the worst-off safe
 
 // Tries every choice of collections, and returns the most that need a plant and could each have
 // one.
-fn most_rescued(collections: [Collection], room: Int) -> Int {
+fn most_first_plants(collections: [Collection], room: Int) -> Int {
   first = collections.first() else return 0
-  without = most_rescued(collections[1..], room)
+  without = most_first_plants(collections[1..], room)
   if first.target.chance == percent.million or first.plant_space.units > room { return without }
-  max(without, 1 + most_rescued(collections[1..], room - first.plant_space.units))
+  max(without, 1 + most_first_plants(collections[1..], room - first.plant_space.units))
 }
 
 test "no other sharing gives a plant to more collections" (samples: [Sample; 6], steps: Steps) {
   collections = collections_of(samples)
   field = Amount(0.25) * steps
   plan = share(collections, field, Scheme { harvest: :one_seed, regrowings: 1 })
-  expect plan.allotments.count(each => each.plants > 0) == most_rescued(collections, field.units)
+  expect plan.allotments.count(each => each.plants > 0)
+    == most_first_plants(collections, field.units)
 }
 
 test "no collection gets more than the least plants unless its target needs them" (

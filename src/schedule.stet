@@ -150,7 +150,7 @@ fn positions_in(year: Year, booked: [Year]) -> List<Size> {
 
 fn Demand.season(self, year: Year, booked: [Year], least_plants: LeastPlants) -> Season {
   claim result.year == year and result.plan.field == @field and result.plan.scheme == @finder.scheme
-  claim result.plan.least_plants == least_plants and result.plan.rescues_most()
+  claim result.plan.least_plants == least_plants and result.plan.gives_most_first_plants()
   claim every at, own_year in booked { own_year != year or result.positions.has(at) }
   claim every row, at in result.positions {
     at < min(booked.size, @stocks.size)
@@ -189,7 +189,7 @@ pub fn spread(
   // No year's planting exceeds the field.
   claim if succeeds {
     every each in result.seasons {
-      each.plan.field == field and plan.planted(each.plan.allotments) <= field.units
+      each.plan.field == field and plan.planted_space(each.plan.allotments) <= field.units
     }
   }
 
@@ -200,7 +200,7 @@ pub fn spread(
 
   // No other sharing of a year's field gives a plant to more of its collections that need one.
   claim if succeeds {
-    every each in result.seasons { each.plan.rescues_most() }
+    every each in result.seasons { each.plan.gives_most_first_plants() }
   }
 
   // Only the least plants can have a schedule refused.

@@ -13,7 +13,7 @@ pub fn Scheme.plot(self, collection: Collection, plants: Plants) -> Plot {
 }
 
 // For claims, the plot that these plants make, if any.
-spec fn Scheme.planted(self, collection: Collection, plants: Int) -> Plot? {
+spec fn Scheme.plot_if_any(self, collection: Collection, plants: Int) -> Plot? {
   if not (1 <= plants <= max_plants) { return none }
   Plot {
     frequency: collection.frequency,
@@ -25,12 +25,12 @@ spec fn Scheme.planted(self, collection: Collection, plants: Int) -> Plot? {
 
 // With these plants, the exact chance of loss is above this many millionths.
 pub spec fn Scheme.exceeds(self, collection: Collection, plants: Int, millionths: Int) -> Bool {
-  plot = @planted(collection, plants) else return percent.million > millionths
+  plot = @plot_if_any(collection, plants) else return percent.million > millionths
   risk.exceeds(plot, @regrowings, millionths)
 }
 
 pub spec fn Scheme.leeway(self, collection: Collection, plants: Int) -> Int {
-  if @planted(collection, plants) is some(plot) { risk.leeway(plot, @regrowings) } else { 0 }
+  if @plot_if_any(collection, plants) is some(plot) { risk.leeway(plot, @regrowings) } else { 0 }
 }
 
 // `chance` is the exact chance of loss, rounded up, and is otherwise too high by at most the
@@ -50,7 +50,7 @@ pub fn Scheme.risk(self, collection: Collection, plants: Size) -> Millionths {
 
 pub spec fn Scheme.known_risk(self, collection: Collection, plants: Size) -> Millionths? {
   if plants == 0 { return percent.million }
-  risk.known(try @planted(collection, plants), @regrowings)
+  risk.known(try @plot_if_any(collection, plants), @regrowings)
 }
 
 pub spec fn Scheme.meets(self, collection: Collection, plants: Size, level: Int) -> Bool {

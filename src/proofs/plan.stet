@@ -73,7 +73,7 @@ proof fn evenly_planted(allotments: [Allotment], collections: [Collection], plan
   }
 
   decreases end
-  claim planted(allotments[..end])
+  claim planted_space(allotments[..end])
     == plants * collections[..end].sum(each => each.plant_space.units)
 
   if end > 0 { evenly_planted(allotments, collections, plants, end - 1) }
@@ -100,7 +100,7 @@ proof fn more_space(ours: [Allotment], theirs: [Allotment], at: Int, end: Int) {
   }
 
   decreases end
-  claim planted(theirs[..end]) - planted(ours[..end])
+  claim planted_space(theirs[..end]) - planted_space(ours[..end])
     >= if at < end {
       (theirs[at].plants - ours[at].plants) * ours[at].collection.plant_space.units
     } else {
