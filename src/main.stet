@@ -3,6 +3,7 @@ import cli
 import io
 import system
 import ./collection { Listing, Space, Target }
+import ./needs { Finder }
 import ./plan { LeastPlants }
 import ./plot { Frequency, Harvest, Plot, Pollination }
 import ./report { Answer }
@@ -110,7 +111,7 @@ fn main() -> u8 {
       file,
       text => collection.read_list(text, field.target),
       collections => report.field_plan(
-        plan.share(collections, field.space, field.scheme(), field.least_plants)
+        plan.share(collections, field.space, Finder(field.scheme()), field.least_plants)
       ),
     )
     :schedule(file, field, Start { from }) => answer_list(

@@ -344,15 +344,14 @@ fn Plan.add_one_plant(edit self, at: Size) {
   proof stays_in_first_plant_order(old self, self)
 }
 
-// `primed` may already know some of the risks, which only saves time.
+// The plan is for the finder's scheme. Any risks that the finder already knows only save time.
 pub fn share(
   collections: [Collection],
   field: Space,
-  scheme: Scheme,
+  take finder: Finder,
   least_plants: LeastPlants = 0,
-  take primed: Finder? = none,
 ) -> Plan {
-  proved require primed is not some(given) or given.scheme == scheme
+  spec scheme = (old finder).scheme
 
   // It's refused just when the least plants alone would exceed the field.
   claim fails == (least_plants * collections.sum(each => each.plant_space.units) > field.units)
@@ -391,8 +390,7 @@ pub fn share(
   // No other sharing gives a plant to more of the collections that need one.
   claim if succeeds { result.gives_most_first_plants() }
 
-  var plan = Plan.start(collections, field, scheme, least_plants)
-  var finder = primed else Finder(scheme)
+  var plan = Plan.start(collections, field, finder.scheme, least_plants)
   spec start = plan
   proof every_rival_leads(plan)
   loop {

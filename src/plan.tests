@@ -43,7 +43,7 @@ test "no other sharing that gives all the least plants leaves the worst-off safe
   collections = collections_of(samples)
   scheme = Scheme { harvest, regrowings: 1 }
   field = space_for(least, collections) + step * steps
-  plan = share(collections, field, scheme, least)
+  plan = share(collections, field, Finder(scheme), least)
   worst = plan.allotments.map(each => shortfall(each.collection, each.risk)).max()
   expect worst == best_possible(collections, field.units, scheme, least)
 }
@@ -60,7 +60,7 @@ fn most_first_plants(collections: [Collection], room: Int) -> Int {
 test "no other sharing gives a plant to more collections" (samples: [Sample; 6], steps: Steps) {
   collections = collections_of(samples)
   field = Amount(0.25) * steps
-  plan = share(collections, field, Scheme { harvest: :one_seed, regrowings: 1 })
+  plan = share(collections, field, Finder(Scheme { harvest: :one_seed, regrowings: 1 }))
   expect plan.allotments.count(each => each.plants > 0)
     == most_first_plants(collections, field.units)
 }
@@ -74,7 +74,7 @@ test "no collection gets more than the least plants unless its target needs them
   collections = collections_of(samples)
   scheme = Scheme { harvest: each(Harvest.all), regrowings: 1 }
   field = space_for(least, collections) + step * steps
-  for each in share(collections, field, scheme, least).allotments {
+  for each in share(collections, field, Finder(scheme), least).allotments {
     expect each.plants == least
       or scheme.risk(each.collection, each.plants - 1) > each.collection.target.chance
   }
@@ -116,7 +116,7 @@ test "leaping gives the same plan as single plants do" (
   collections = collections_of(samples)
   scheme = Scheme { harvest, regrowings: 1 }
   field = space_for(least, collections) + Amount(1.25) * steps
-  expect share(collections, field, scheme, least).allotments.map(each => Int(each.plants))
+  expect share(collections, field, Finder(scheme), least).allotments.map(each => Int(each.plants))
     == plant_by_plant(collections, field, scheme, least)
 }
 
@@ -126,7 +126,7 @@ test "a huge field of tiny plants is shared in leaps, even after a large plant r
     Collection { ..tiny, plant_space: 0.0001, target: Target { chance: 1 } },
     Collection { ..large, plant_space: 1000, target: Target { chance: 1 } },
   ]
-  plan = share(collections, 1900, Scheme { harvest: :one_seed, regrowings: 1 })
+  plan = share(collections, 1900, Finder(Scheme { harvest: :one_seed, regrowings: 1 }))
   expect plan.allotments.map(each => Int(each.plants)) == [9_000_000, 1]
 }
 
@@ -137,7 +137,7 @@ test "a huge field is shared in leaps, even while every risk rounds to the same 
     (2_000_000_001, [1_000_000_001, 1_000_000_000]),
     (900_000_000_000_000, [max_plants, max_plants]),
   )
-  plan = share(collections, field, Scheme { harvest: :one_seed, regrowings: 1 })
+  plan = share(collections, field, Finder(Scheme { harvest: :one_seed, regrowings: 1 }))
   expect plan.allotments.map(each => Int(each.plants)) == expected
 }
 
@@ -154,7 +154,7 @@ test "past 100 plants or 20 regrowings, each verdict is the one that tracing anc
     plant_space: 1,
   })
 
-  plan = share(collections, field, Scheme { harvest, regrowings })
+  plan = share(collections, field, Finder(Scheme { harvest, regrowings }))
   expect regrowings > 20 or plan.allotments.all(each => each.plants > 100)
   expect plan.misses().size == 2
   for allotment in plan.allotments {
@@ -167,7 +167,12 @@ test "past 100 plants or 20 regrowings, each verdict is the one that tracing anc
 }
 
 fn plants_given(samples: [Sample], field: Space, least: LeastPlants = 0) -> List<Int> {
-  plan = share(collections_of(samples), field, Scheme { harvest: :one_seed, regrowings: 3 }, least)
+  plan = share(
+    collections_of(samples),
+    field,
+    Finder(Scheme { harvest: :one_seed, regrowings: 3 }),
+    least,
+  )
   plan.allotments.map(each => Int(each.plants))
 }
 
@@ -203,8 +208,8 @@ test "least plants whose space is far too large for 64 bits are refused" {
   most = Amount.units(Int.max_value())
   huge = collections_of([common, rare]).map(each => Collection { ..each, plant_space: most })
   scheme = Scheme { harvest: :one_seed, regrowings: 1 }
-  expect share(huge, most, scheme, 1000) fails Crowded { room: 0 }
-  expect share(huge[..1], most, scheme, 2) fails Crowded { room: 1 }
+  expect share(huge, most, Finder(scheme), 1000) fails Crowded { room: 0 }
+  expect share(huge[..1], most, Finder(scheme), 2) fails Crowded { room: 1 }
 }
 
 test "a field that's just too small for the least plants has room for one fewer" (

@@ -160,7 +160,7 @@ fn Demand.season(self, year: Year, booked: [Year], least_plants: LeastPlants) ->
 
   positions = positions_in(year, booked)
   collections = positions.map(at => @stocks[at].collection)
-  shared = plan.share(collections, @field, @finder.scheme, least_plants, @finder) catch _ {
+  shared = plan.share(collections, @field, @finder, least_plants) catch _ {
     panic("booking leaves room for the least plants")
   }
 

@@ -48,7 +48,7 @@ test "each year has the plan for those that are booked in it, and every miss is 
     }
 
     if own.is_empty() { continue }
-    alone = plan.share(own, field, scheme, least)
+    alone = plan.share(own, field, Finder(scheme), least)
     expected.push((year, alone.allotments))
     for miss in alone.misses() { missed.push((-miss.risk, miss.collection.name, year)) }
 
