@@ -85,6 +85,7 @@ fn Demand.new(stocks: [Stock], field: Space, scheme: Scheme, from: Year) -> Dema
 
 fn Demand.requests(self, least_plants: LeastPlants) -> List<Request> {
   claim result.size == @stocks.size
+  claim result.map(each => each.regrow_by) == @stocks.map(each => each.regrow_by)
   claim every at, stock in @stocks {
     result[at].regrow_by == stock.regrow_by
       and result[at].least_space == least_plants * stock.collection.plant_space.units
