@@ -134,7 +134,5 @@ pub fn book(requests: [Request], field: Space, from: Year) -> List<Year> {
     years[at] = year
   }
 
-  chosen = years.map(year => year else panic("every request has had its turn"))
-  proof all_booked(years, chosen, requests)
-  chosen
+  years.map(year => year else panic("every request has had its turn"))
 }

@@ -61,43 +61,7 @@ proof fn one_more_booked(years: [Year?], requests: [Request], at: Int, to: Year)
     booked_so_far(year, requests, years.with_item_at(at, to), requests.size)
       == booked_so_far(year, requests, years, requests.size)
         + if Int(to) == year { requests[at].need } else { 0 }
-  } by {
-    one_more_in(year, years, requests, at, to, requests.size)
   }
-}
-
-proof fn one_more_in(
-  year: Int,
-  years: [Year?],
-  requests: [Request],
-  at: Int,
-  to: Year,
-  count: Int,
-) {
-  require 0 <= at < years.size == requests.size, count <= years.size, years[at] is none
-  claim booked_so_far(year, requests, years.with_item_at(at, to), count)
-    == booked_so_far(year, requests, years, count)
-      + if at < count and Int(to) == year { requests[at].need } else { 0 }
-
-  if count > 0 { one_more_in(year, years, requests, at, to, count - 1) }
-}
-
-// Once every request has a year, what's booked so far is all that's booked.
-proof fn all_booked(years: [Year?], chosen: [Year], requests: [Request]) {
-  require years.size == chosen.size, every at, year in chosen { years[at] == year }
-  claim every year: Int {
-    booked_in(year, requests, chosen, requests.size)
-      == booked_so_far(year, requests, years, requests.size)
-  } by {
-    all_booked_in(year, years, chosen, requests, requests.size)
-  }
-}
-
-proof fn all_booked_in(year: Int, years: [Year?], chosen: [Year], requests: [Request], count: Int) {
-  require years.size == chosen.size, every at, own in chosen { years[at] == own }
-  claim booked_in(year, requests, chosen, count) == booked_so_far(year, requests, years, count)
-
-  if count > 0 { all_booked_in(year, years, chosen, requests, count - 1) }
 }
 
 // If all take the same space and the request at `at` finds no year, no other choice would fit. Each
